@@ -1,0 +1,201 @@
+// The rules of a performance: what a sign does to a line, and which line comes next.
+import ./cast { Role }
+import ./script { Cue, Scene, Script, Speech, Twist, ad_lib_limit, next_scene }
+import ./signs { Sign }
+import ./stock
+
+pub data Meaning { sign: Sign, twist: Twist }
+
+// Giving a line a meaning opens a thread, which is known by that line's position. An ad-lib is a
+// line that `answers` a thread.
+pub data Line {
+  scene: Scene,
+  direction: Text = "",
+  topic: Text,
+  speech: Speech,
+  answers: Int? = none,
+  meaning: Meaning? = none,
+}
+
+// A line that the actors owe to a thread, and the first scene in which they may say it.
+pub data Beat { speech: Speech, earliest: Scene }
+
+// The beat that follows `played` others in this line's thread. A payoff waits for the next scene.
+fn Line.beat(self, played: Int) -> Beat? {
+  meaning = try @meaning
+  if played >= @beat_count() { return none }
+  if played == 0 and meaning.twist.turn is some(turn) {
+    return Beat { speech: turn, earliest: @scene }
+  }
+
+  Beat { speech: meaning.twist.payoff, earliest: next_scene(@scene) }
+}
+
+pub fn Line.beat_count(self) -> Int {
+  meaning = @meaning else return 0
+  if meaning.twist.turn is none { 1 } else { 2 }
+}
+
+pub fn Line.sign(self) -> Sign? { @meaning?.sign }
+
+// `place` is the position in the script of the last scripted line that was said.
+pub type Show {
+  pub readonly script: Script,
+  pub readonly place: Int,
+  pub readonly lines: List<Line>,
+  pub readonly is_over: Bool,
+}
+  claim 0 <= @place < @script.size
+  // The show never overruns its slot.
+  claim @place < @lines.size <= @place + 1 + ad_lib_limit
+  // The credits never cut the script short.
+  claim if @is_over { @place == @script.size - 1 }
+  // Only the clock can stop the actors from paying everything off.
+  claim if @is_over and @lines.size < @script.size + ad_lib_limit {
+    every thread in 0..@lines.size { not @is_open(thread) }
+  }
+
+// A show begins with its first line.
+pub fn Show.new(script: Script) -> Show {
+  Show { script, place: 0, lines: [scripted(script[0], none)], is_over: false }
+}
+
+fn scripted(cue: Cue, earlier: Sign?) -> Line {
+  Line { scene: cue.scene, direction: cue.direction, topic: cue.topic, speech: cue.spoken(earlier) }
+}
+
+pub fn Show.cue(self) -> read Cue { @script[@place] }
+
+pub fn Show.last_line(self) -> read Line { @lines[@lines.size - 1] }
+
+pub fn Show.ad_lib_count(self) -> Int { @lines.size - @place - 1 }
+
+// What a topic means is settled by the line that brought it up.
+pub fn Show.sign_for(self, topic: Str) -> Sign? {
+  first = try @lines.find_where(line => line.topic == topic)
+  @lines[first].sign()
+}
+
+pub fn Show.beats_played(self, thread: Int) -> Int { @lines.count(line => line.answers == thread) }
+
+// This is none once the thread has been paid off, and for a line that never opened one.
+pub fn Show.next_beat(self, thread: Int) -> Beat? {
+  (try @lines.get(thread)).beat(@beats_played(thread))
+}
+
+pub fn Show.is_open(self, thread: Int) -> Bool { @next_beat(thread) is not none }
+
+pub type Obstacle = too_soon(Scene) | off_stage(Role) | no_time
+
+pub fn Show.obstacle(self, beat: Beat) -> Obstacle? {
+  claim (result is none)
+    == (@cue().scene.number >= beat.earliest.number
+      and @cue().on_stage.has(beat.speech.speaker)
+      and @cue().on_stage.has(beat.speech.listener)
+      and @ad_lib_count() < @cue().scene.allowance)
+
+  cue = @cue()
+  if @ad_lib_count() >= cue.scene.allowance { return :no_time }
+  if cue.scene.number < beat.earliest.number { return :too_soon(beat.earliest) }
+  if not cue.on_stage.has(beat.speech.speaker) { return :off_stage(beat.speech.speaker) }
+  if not cue.on_stage.has(beat.speech.listener) { return :off_stage(beat.speech.listener) }
+  none
+}
+
+pub fn Show.can_play(self, thread: Int) -> Bool {
+  @next_beat(thread) is some(beat) and @obstacle(beat) is none
+}
+
+// The thread that has waited longest, of those that can be played now.
+pub fn Show.next_thread(self) -> Int? {
+  claim (result is none) == every thread in 0..@lines.size { not @can_play(thread) }
+  claim if result is some(chosen) {
+    @can_play(chosen) and every older in 0..chosen { not @can_play(older) }
+  }
+
+  for thread in 0..@lines.size {
+    if @can_play(thread) { return thread }
+  }
+
+  none
+}
+
+// Every thread that's still open, oldest first.
+pub fn Show.open_threads(self) -> List<Int> {
+  claim every thread in 0..@lines.size { result.has(thread) == @is_open(thread) }
+  claim every thread in result { 0 <= thread < @lines.size }
+  claim every i in 1..result.size { result[i - 1] < result[i] }
+
+  var open = List<Int>()
+  for thread in 0..@lines.size {
+    if @is_open(thread) { open.push(thread) }
+  }
+
+  open
+}
+
+// Gives the last line its meaning. Returns false if it has one already, or the show is over.
+pub fn Show.light(edit self, sign: Sign) -> Bool {
+  spec last = old @lines.size - 1
+  claim result == (not old @is_over and (old @lines)[last].meaning is none)
+  claim if not result { identical(self, old self) }
+  claim if result { @lines[last].sign() == sign }
+
+  // Once a topic means something, no later sign changes that.
+  claim every line in old @lines {
+    old @sign_for(line.topic) is none or @sign_for(line.topic) == old @sign_for(line.topic)
+  }
+
+  // No other line is touched, and nothing that was said is unsaid.
+  claim @lines.size == old @lines.size and @place == old @place and @is_over == old @is_over
+  claim every i in 0..last { identical(@lines[i], (old @lines)[i]) }
+  claim identical(@lines[last], Line { ..(old @lines)[last], meaning: @lines[last].meaning })
+
+  if @is_over or @last_line().meaning is not none { return false }
+  @lines[@lines.size - 1].meaning = Meaning { sign, twist: @twist_for(sign) }
+  true
+}
+
+fn Show.twist_for(self, sign: Sign) -> Twist {
+  line = @last_line()
+  if line.answers is none and @cue().part is :fresh(twists) { return twists.get(sign) }
+  stock.twist(sign, line.speech, line.topic)
+}
+
+// Says the next line, or rolls the credits if there's nothing left that can be said.
+pub fn Show.advance(edit self) {
+  spec before = old self
+
+  // What has been said, and what it meant, stays as it was.
+  claim @lines.size == before.lines.size + (if @is_over { 0 } else { 1 })
+  claim every i in 0..before.lines.size { identical(@lines[i], before.lines[i]) }
+  claim every line in before.lines { @sign_for(line.topic) == before.sign_for(line.topic) }
+  claim if before.is_over { identical(self, before) }
+
+  // A thread that can be played comes before the script, and the oldest comes first.
+  claim if not before.is_over and before.next_thread() is some(thread) {
+    not @is_over
+      and @place == before.place
+      and @last_line().answers == thread
+      and @last_line().speech == before.next_beat(thread)?.speech
+  }
+
+  // Otherwise the script goes on, in the words that suit what its topic has come to mean.
+  claim if before.next_thread() is none and before.place + 1 < before.script.size {
+    @place == before.place + 1
+      and @last_line().answers is none
+      and @last_line().speech == @cue().spoken(before.sign_for(@cue().topic))
+  }
+
+  if @is_over { return }
+  if @next_thread() is some(thread) {
+    beat = @next_beat(thread) else panic("a thread that can be played has a beat")
+    topic = @lines[thread].topic
+    @lines.push(Line { scene: @cue().scene, topic, speech: beat.speech, answers: thread })
+  } else if @script.get(@place + 1) is some(cue) {
+    @lines.push(scripted(cue, @sign_for(cue.topic)))
+    @place += 1
+  } else {
+    @is_over = true
+  }
+}

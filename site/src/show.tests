@@ -1,0 +1,99 @@
+import ./script { Part, say }
+import ./signs { BySign }
+
+// Each twist's lines are named after their topic and sign, as in "milk gasp turn".
+fn fresh(topic: Str, needs: Role) -> Part {
+  :fresh(BySign {
+    laugh: named("{topic} laugh", needs),
+    gasp: named("{topic} gasp", needs),
+    applaud: named("{topic} applaud", needs),
+    sigh: named("{topic} sigh", needs),
+    boo: named("{topic} boo", needs),
+  })
+}
+
+fn named(title: Str, needs: Role) -> Twist {
+  turn = say(:edith, needs, "{title} turn")
+  Twist { title, cover: "{title} cover", turn, payoff: say(needs, :edith, "{title} payoff") }
+}
+
+fn cue(scene: Scene, on_stage: [Role], topic: Str, part: Part) -> Cue {
+  Cue { scene, on_stage, topic, speech: say(:edith, :walter, topic), part }
+}
+
+// The milk's thread needs June, the shed's needs only Walter, and the clock's needs June too.
+fn sketch() -> Show {
+  wordings = BySign<Text> { laugh: "funny", gasp: "odd", applaud: "fine", sigh: "sad", boo: "bad" }
+  Show([
+    cue(:kitchen, [:edith, :walter], "milk", fresh("milk", :june)),
+    cue(:kitchen, [:edith, :walter], "shed", fresh("shed", :walter)),
+    cue(:kitchen, [:edith, :walter, :june], "clock", fresh("clock", :june)),
+    cue(:garden, [:edith, :walter], "milk", :callback(wordings)),
+    cue(:parlour, Role.all, "kettle", fresh("kettle", :vera)),
+  ])
+}
+
+// Plays the sketch to its end, with one entry of `signs` for each line.
+fn played(signs: [Sign?]) -> Show {
+  var show = sketch()
+  while not show.is_over {
+    if signs.get(show.lines.size - 1) is some(some(sign)) { expect show.light(sign) }
+    show.advance()
+  }
+
+  show
+}
+
+fn words(show: Show) -> List<Text> { show.lines.map(line => line.speech.words) }
+
+test "with no signs, the actors keep to the script" {
+  expect words(played([])) == ["milk", "shed", "clock", "milk", "kettle"]
+}
+
+test "a line keeps the first meaning that it's given" {
+  var show = sketch()
+  expect show.light(:gasp)
+  expect not show.light(:laugh) and not show.light(:gasp)
+  expect show.last_line().meaning?.twist.cover == "milk gasp cover"
+  expect show.open_threads() == [0]
+}
+
+test "a later scene goes back to a topic in words that suit its meaning" {
+  expect words(played([:sigh]))
+    == ["milk", "shed", "clock", "milk sigh turn", "sad", "kettle", "milk sigh payoff"]
+}
+
+test "the oldest thread goes first, but one that can't be played holds up no other" {
+  expect words(played([:gasp, :laugh, none, :boo])) == [
+    "milk",
+    "shed",
+    "shed laugh turn",
+    "clock",
+    "milk gasp turn",
+    "clock boo turn",
+    "odd",
+    "shed laugh payoff",
+    "kettle",
+    "milk gasp payoff",
+    "clock boo payoff",
+  ]
+}
+
+test "a sign on an ad-lib opens a thread of its own, and leaves its topic's meaning alone" {
+  show = played([:gasp, none, none, :laugh])
+  expect show.sign_for("milk") == :gasp and words(show).has("odd")
+  expect show.lines.filter_map(line => line.answers) == [0, 0, 3]
+}
+
+test "when time runs out, the credits roll with threads still open" {
+  show = played(List<Sign?>.filled(99, :boo))
+  expect show.lines.size == 5 + 26
+
+  // The signs asked for 35 lines, so the nine newest threads go without.
+  expect show.open_threads() == [22, 23, 24, 25, 26, 27, 28, 29, 30]
+}
+
+test "no sign can be lit once the credits roll" {
+  var show = played([])
+  expect not show.light(:applaud) and show.open_threads().is_empty()
+}

@@ -1,0 +1,22 @@
+// The signs above the seats, and what each one makes of a line.
+
+pub table Sign | label: Str | meaning: Str  | reaction: Str {
+  laugh        | "Laugh"    | "a joke"      | "Laughter"
+  gasp         | "Gasp"     | "a clue"      | "Gasps"
+  applaud      | "Applaud"  | "a triumph"   | "Applause"
+  sigh         | "Sigh"     | "a heartache" | "Sighs"
+  boo          | "Boo"      | "an outrage"  | "Boos"
+}
+
+// One value for each sign, so that the writer can't leave a sign unanswered.
+pub data BySign<T> { laugh: T, gasp: T, applaud: T, sigh: T, boo: T }
+
+pub fn BySign.get(self, sign: Sign) -> read T {
+  match sign {
+    :laugh => @laugh
+    :gasp => @gasp
+    :applaud => @applaud
+    :sigh => @sigh
+    :boo => @boo
+  }
+}
