@@ -1,0 +1,3 @@
+import ./proofreading { proofread }
+
+test "the kitchen scene can be staged" { proofread(cues) }
