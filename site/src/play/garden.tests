@@ -1,0 +1,3 @@
+import ./proofreading { proofread }
+
+test "the garden scene can be staged" { proofread(cues) }
