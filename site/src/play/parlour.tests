@@ -1,0 +1,3 @@
+import ./proofreading { proofread }
+
+test "the parlour scene can be staged" { proofread(cues) }
