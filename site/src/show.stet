@@ -4,7 +4,7 @@ import ./script { Cue, Scene, Script, Speech, Twist, ad_lib_limit, next_scene }
 import ./signs { Sign }
 import ./stock
 
-pub data Meaning { sign: Sign, twist: Twist }
+pub data Meaning { sign: Sign, twist: Twist, is_stock: Bool }
 
 // Giving a line a meaning opens a thread, which is known by that line's position. An ad-lib is a
 // line that `answers` a thread.
@@ -152,14 +152,19 @@ pub fn Show.light(edit self, sign: Sign) -> Bool {
   claim identical(@lines[last], Line { ..(old @lines)[last], meaning: @lines[last].meaning })
 
   if @is_over or @last_line().meaning is not none { return false }
-  @lines[@lines.size - 1].meaning = Meaning { sign, twist: @twist_for(sign) }
+  @lines[@lines.size - 1].meaning = @meaning_for(sign)
   true
 }
 
-fn Show.twist_for(self, sign: Sign) -> Twist {
+fn Show.meaning_for(self, sign: Sign) -> Meaning {
   line = @last_line()
-  if line.answers is none and @cue().part is :fresh(twists) { return twists.get(sign) }
-  stock.twist(sign, line.speech, line.topic)
+  if line.answers is none and @cue().part is :fresh(twists) {
+    return Meaning { sign, twist: twists.get(sign), is_stock: false }
+  }
+
+  used =
+    @lines.count(other => other.meaning is some(given) and given.is_stock and given.sign == sign)
+  Meaning { sign, twist: stock.twist(sign, line.speech, line.topic, used), is_stock: true }
 }
 
 // Says the next line, or rolls the credits if there's nothing left that can be said.

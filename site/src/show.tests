@@ -97,3 +97,10 @@ test "no sign can be lit once the credits roll" {
   var show = played([])
   expect not show.light(:applaud) and show.open_threads().is_empty()
 }
+
+test "a sign's first eight stock twists are all different" {
+  show = played(List<Sign?>.filled(99, :laugh))
+  covers =
+    show.lines.filter_map(line => line.meaning).filter(it => it.is_stock).map(it => it.twist.cover)
+  expect Set.of(covers[..8]).size == 8 and covers[8] == covers[0]
+}
