@@ -1,0 +1,34 @@
+// Steps that the page tests share.
+import test_tabs { BrowserTab, becomes_true, css, open_tab }
+
+// Opens the page and goes as far as the start of the first line.
+pub fn on_air() -> BrowserTab {
+  tab = open_tab("/")
+  tab.click("Go on air")
+  tab.click("Next")
+  tab
+}
+
+pub fn words(tab: BrowserTab) -> Text { tab.texts(css(".words")).join("") }
+
+pub fn cover(tab: BrowserTab) -> Text { tab.texts(css(".caption .cover")).join("") }
+
+pub fn wait_for_pause(tab: BrowserTab) {
+  expect becomes_true(20s, () => tab.count(css(".sign.ready")) == 5)
+}
+
+// Presses a sign during a line, and skips as far as the actor's cover.
+pub fn light(tab: BrowserTab, sign: Str) {
+  tab.click(sign)
+  tab.click("Next")
+  tab.click("Next")
+}
+
+pub fn skip_to(tab: BrowserTab, opening: Str) {
+  for _ in 0..99 {
+    if words(tab).starts_with(opening) { return }
+    tab.click("Next")
+  }
+
+  panic("that line never came")
+}

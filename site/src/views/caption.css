@@ -1,0 +1,44 @@
+.caption {
+  display: grid;
+  align-content: center;
+  gap: 0.15rem;
+  height: 8.25rem;
+  padding: 0 1.5rem;
+  text-align: center;
+  font: 1.45rem/1.25 var(--serif);
+  background: var(--black);
+}
+
+p { margin: 0; text-wrap: balance }
+
+.hint { color: var(--dim); font-style: italic }
+
+.slug {
+  display: flex;
+  flex-wrap: wrap;
+  justify-content: center;
+  align-items: baseline;
+  gap: 0 0.75rem;
+  font-size: 0.95rem;
+  color: var(--dim);
+}
+
+.speaker {
+  font: 700 0.8rem var(--font-sans);
+  letter-spacing: 0.18em;
+  text-transform: uppercase;
+  color: var(--brass);
+}
+
+.earlier { font-size: 0.95rem; color: var(--dim) }
+.cover { color: var(--tint) }
+.reaction { color: var(--tint); font-size: 1.05rem; font-style: italic }
+
+.unsaid { animation: say 0.14s both }
+
+@keyframes say { from { opacity: 0 } }
+
+@media (max-width: 56rem) {
+  .caption { height: 10.5rem; padding: 0 0.75rem; font-size: 1.15rem }
+  .slug, .earlier, .reaction { font-size: 0.85rem }
+}

@@ -1,0 +1,46 @@
+// The words that are being spoken.
+import ../broadcast
+import ../show { Line }
+import ../timing
+
+pub view Caption() {
+  <div class="caption" aria-live="polite">
+    match broadcast.phase {
+      :titles | :credits => <p class="hint">
+        "After any line, light a sign. The actors will have to make it true."
+      </p>
+      :scene_card => <p class="hint">"Stand by…"</p>
+      else => <Spoken key={broadcast.performance.lines.size} line={broadcast.line}/>
+    }
+  </div>
+}
+
+view Spoken(line: Line) {
+  live is_covering = broadcast.phase is :cover | :settling
+
+  <p class="slug">
+    <b class="speaker">{line.speech.speaker.called}</b>
+    if not line.direction.is_empty() { <i class="direction">{line.direction}</i> }
+  </p>
+  <p class="words" class.earlier={@is_covering}>
+    <Words text={line.speech.words} is_speaking={broadcast.phase == :line}/>
+  </p>
+  if line.meaning is some(meaning) {
+    if @is_covering {
+      <p class="cover tint-{meaning.sign.name}">
+        <Words text={meaning.twist.cover} is_speaking={broadcast.phase == :cover}/>
+      </p>
+    } else {
+      <p class="reaction tint-{meaning.sign.name}">
+        "{meaning.sign.reaction}. So that was {meaning.sign.meaning}…"
+      </p>
+    }
+  }
+}
+
+// Each word fades in as it's said, so that a punch line isn't read early.
+view Words(text: Str, is_speaking: Bool) {
+  for i, word in timing.words(text) key i {
+    <span class.unsaid={is_speaking} style.animation-delay="{word.start}s">"{word.text} "</span>
+  }
+}

@@ -1,0 +1,37 @@
+// The bar along the top, with the controls for the pace of the show.
+import icons { Icon }
+import ../broadcast
+
+pub view Desk() {
+  <header>
+    <h1>
+      <span class="tint-laugh">"Laugh, "</span>
+      <span class="tint-gasp">"Gasp, "</span>
+      <span class="tint-applaud">"Applaud"</span>
+    </h1>
+    if broadcast.is_on_air {
+      <p class="on-air" class.held={broadcast.is_holding}>
+        if broadcast.is_holding { "Holding" } else { "On air" }
+      </p>
+    }
+    <div class="controls">
+      if broadcast.is_on_air { <PaceControls/> }
+    </div>
+  </header>
+}
+
+view PaceControls() {
+  <button
+    class="ghost small"
+    aria-pressed={broadcast.is_holding}
+    aria-keyshortcuts="h"
+    on.click={broadcast.toggle_hold()}
+  >
+    <Icon name={icons.pause}/>
+    "Hold"
+  </button>
+  <button class="ghost small" aria-keyshortcuts="n" on.click={broadcast.skip()}>
+    <Icon name={icons.step_forward}/>
+    "Next"
+  </button>
+}

@@ -1,0 +1,36 @@
+// The signs above the seats, which are the buttons too.
+import ../broadcast
+import ../signs { Sign }
+
+pub view SignBank() {
+  <div class="bank" role="group" aria-label="Audience signs">
+    <div class="rail">
+      if broadcast.phase == :pause and not broadcast.is_holding { <div class="fuse"></div> }
+    </div>
+    for sign in Sign.all { <SignButton sign={sign}/> }
+  </div>
+}
+
+// A sign that's out of use isn't `disabled`, since that would take the keyboard's focus from it.
+view SignButton(sign: Sign) {
+  live is_lit = broadcast.is_on_air and broadcast.line.sign() == sign
+  live is_armed = broadcast.armed == sign
+
+  <button
+    class="plain sign tint-{sign.name}"
+    class.lit={@is_lit}
+    class.armed={@is_armed}
+    class.ready={broadcast.phase == :pause}
+    aria-label={sign.label}
+    aria-pressed={@is_lit or @is_armed}
+    aria-disabled={not broadcast.takes_sign}
+    aria-keyshortcuts="{Int(sign) + 1}"
+    on.click={broadcast.press(sign)}
+  >
+    <span class="lamp">{sign.label}</span>
+    <span class="legend">
+      <kbd>"{Int(sign) + 1}"</kbd>
+      if @is_armed { "standing by" } else { {sign.meaning} }
+    </span>
+  </button>
+}
