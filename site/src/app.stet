@@ -1,6 +1,7 @@
 import widgets/shortcuts { Command }
 import ./broadcast
 import ./signs { Sign }
+import ./stage/stage { Stage }
 import ./views/caption { Caption }
 import ./views/desk { Desk }
 import ./views/sign_bank { SignBank }
@@ -30,11 +31,7 @@ view Page() {
   >
     <Desk/>
     <main class="floor">
-      <div>
-        if not broadcast.is_on_air {
-          <button class="primary" autofocus on.click={broadcast.start()}>"Go on air"</button>
-        }
-      </div>
+      <Stage/>
       <Caption/>
       <SignBank/>
     </main>

@@ -23,6 +23,7 @@ pub var is_holding = false
 
 pub live line = @performance.last_line()
 pub live is_on_air = @phase is not (:titles | :credits)
+pub live lit: Sign? = if @is_on_air { @line.sign() } else { none }
 pub live takes_sign = @phase is :line | :pause
 
 pub fn start() {

@@ -13,7 +13,7 @@ pub view SignBank() {
 
 // A sign that's out of use isn't `disabled`, since that would take the keyboard's focus from it.
 view SignButton(sign: Sign) {
-  live is_lit = broadcast.is_on_air and broadcast.line.sign() == sign
+  live is_lit = broadcast.lit == sign
   live is_armed = broadcast.armed == sign
 
   <button
