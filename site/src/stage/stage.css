@@ -21,11 +21,9 @@ svg { position: absolute; inset: 0; width: 100%; height: 100%; max-width: none }
 
 .title-card {
   inset: 0 0 auto;
-  padding: 3cqh 1rem 9cqh;
-  background: linear-gradient(#0d0c0ff2 55%, transparent);
+  padding: 3cqh 1rem 8cqh;
+  background: linear-gradient(#0d0c0f 30%, #0d0c0fd0 68%, transparent);
 }
-
-.title-card button { margin-top: 0.4rem; padding-inline: 1.75rem; font: 700 1.05rem var(--font-sans) }
 
 .scene-card {
   inset: 0;

@@ -2,6 +2,7 @@
 import ../broadcast
 import ../play/saturday
 import ../script { Scene }
+import ./company { Company }
 import ./sets { Scenery }
 
 pub view Stage() {
@@ -15,6 +16,7 @@ pub view Stage() {
       aria-label={@cue.scene.title}
     >
       <Scenery scene={@cue.scene}/>
+      <Company/>
     </svg>
     <div
       class="wash tint-{broadcast.lit?.name else "none"}"
@@ -32,8 +34,6 @@ view TitleCard() {
   <div class="title-card">
     <p class="presents">"Live from Studio B, 1957"</p>
     <h2>{saturday.title}</h2>
-    <p>"A play in which nothing happens. But you work the audience signs."</p>
-    <button class="primary" autofocus on.click={broadcast.start()}>"Go on air"</button>
   </div>
 }
 

@@ -1,5 +1,5 @@
 import test_tabs { css, wait }
-import ../studio { on_air, skip_to, words }
+import ../studio { light, on_air, skip_to, words }
 
 with test_tabs
 
@@ -13,4 +13,23 @@ test "each scene opens with its card, and has its own set" {
   expect tab.count(css(".set-garden")) == 1 and tab.count(css(".scene-card")) == 0
   skip_to(tab, "I borrowed a drop of milk")
   expect tab.count(css(".set-parlour")) == 1
+}
+
+test "the speaker's mouth moves, and everyone stares when the crowd reacts" {
+  tab = on_air()
+  expect tab.count(css(".talking")) == 1 and tab.count(css(".actor-edith.talking")) == 1
+  expect tab.count(css(".actor-edith .left")) == 1 and tab.count(css(".actor-walter .left")) == 0
+  tab.click("Sigh")
+  tab.click("Next")
+  expect tab.count(css(".mood-startled")) == 5 and tab.count(css(".talking, .mark")) == 0
+  tab.click("Next")
+  expect tab.count(css(".actor-edith.talking.mood-wistful")) == 1
+}
+
+test "an actor who is booed keeps the moustache in later scenes" {
+  tab = on_air()
+  skip_to(tab, "I shall be in the shed")
+  light(tab, "Boo")
+  skip_to(tab, "I borrowed a drop of milk")
+  expect tab.count(css(".mark")) == 1 and tab.count(css(".actor-walter .mark-boo")) == 1
 }

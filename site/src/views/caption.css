@@ -11,6 +11,9 @@
 
 p { margin: 0; text-wrap: balance }
 
+.invitation { font-size: 0.9em }
+button { justify-self: center; margin-top: 0.6rem; padding-inline: 2rem; font: 700 1.05rem var(--font-sans) }
+
 .hint { color: var(--dim); font-style: italic }
 
 .slug {

@@ -6,13 +6,18 @@ import ../timing
 pub view Caption() {
   <div class="caption" aria-live="polite">
     match broadcast.phase {
-      :titles | :credits => <p class="hint">
-        "After any line, light a sign. The actors will have to make it true."
-      </p>
+      :titles | :credits => <Invitation/>
       :scene_card => <p class="hint">"Stand by…"</p>
       else => <Spoken key={broadcast.performance.lines.size} line={broadcast.line}/>
     }
   </div>
+}
+
+view Invitation() {
+  <p class="invitation">
+    "Nothing happens in this play. But you work the signs, and the actors believe the audience."
+  </p>
+  <button class="primary" autofocus on.click={broadcast.start()}>"Go on air"</button>
 }
 
 view Spoken(line: Line) {
