@@ -1,6 +1,7 @@
 import widgets/shortcuts { Command }
 import ./broadcast
 import ./signs { Sign }
+import ./stage/audience { Audience }
 import ./stage/stage { Stage }
 import ./views/caption { Caption }
 import ./views/desk { Desk }
@@ -34,6 +35,7 @@ view Page() {
       <Stage/>
       <Caption/>
       <SignBank/>
+      <Audience/>
     </main>
   </div>
 }

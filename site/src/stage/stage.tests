@@ -33,3 +33,13 @@ test "an actor who is booed keeps the moustache in later scenes" {
   skip_to(tab, "I borrowed a drop of milk")
   expect tab.count(css(".mark")) == 1 and tab.count(css(".actor-walter .mark-boo")) == 1
 }
+
+test "the audience does what the sign says, and then sits still" {
+  tab = on_air()
+  tab.click("Applaud")
+  expect tab.count(css(".audience.doing-nothing")) == 1
+  tab.click("Next")
+  expect tab.count(css(".audience.doing-applaud")) == 1
+  wait(3s)
+  expect tab.count(css(".audience.doing-nothing")) == 1
+}
