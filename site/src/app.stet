@@ -3,6 +3,7 @@ import ./broadcast
 import ./signs { Sign }
 import ./stage/audience { Audience }
 import ./stage/stage { Stage }
+import ./views/board { Board }
 import ./views/caption { Caption }
 import ./views/desk { Desk }
 import ./views/sign_bank { SignBank }
@@ -37,5 +38,6 @@ view Page() {
       <SignBank/>
       <Audience/>
     </main>
+    <Board/>
   </div>
 }

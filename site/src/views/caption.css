@@ -33,6 +33,7 @@ button { justify-self: center; margin-top: 0.6rem; padding-inline: 2rem; font: 7
   color: var(--brass);
 }
 
+.origin { color: var(--tint) }
 .earlier { font-size: 0.95rem; color: var(--dim) }
 .cover { color: var(--tint) }
 .reaction { color: var(--tint); font-size: 1.05rem; font-style: italic }

@@ -1,6 +1,7 @@
 // The words that are being spoken.
 import ../broadcast
 import ../show { Line }
+import ../threads
 import ../timing
 
 pub view Caption() {
@@ -26,6 +27,12 @@ view Spoken(line: Line) {
   <p class="slug">
     <b class="speaker">{line.speech.speaker.called}</b>
     if not line.direction.is_empty() { <i class="direction">{line.direction}</i> }
+    if threads.origin(broadcast.performance, broadcast.performance.lines.size - 1)
+        is some((link, thread)) {
+      <span class="origin tint-{thread.meaning.sign.name}">
+        "{link.verb}: {thread.meaning.twist.title}"
+      </span>
+    }
   </p>
   <p class="words" class.earlier={@is_covering}>
     <Words text={line.speech.words} is_speaking={broadcast.phase == :line}/>

@@ -1,0 +1,91 @@
+// The story editor's board, with a card for each thread.
+import icons { Icon }
+import ../broadcast
+import ../threads { Thread }
+
+pub view Board() {
+  <aside aria-label="Story board">
+    if broadcast.is_on_air { <Threads/> } else { <Instructions/> }
+  </aside>
+}
+
+view Instructions() {
+  <h2>"How to work the signs"</h2>
+  <ol class="steps">
+    <li><b>"Light one after a line."</b> " The crowd obeys, and the actor has to justify it."</li>
+    <li>
+      <b>"That opens a thread."</b>
+      " The actors come back to the oldest one that they can play, with whoever is on stage."
+    </li>
+    <li>
+      <b>"Mind the clock."</b>
+      " They have only so many lines to spare, and the credits list whatever is left hanging."
+    </li>
+  </ol>
+  <p class="aside">"Try a gasp at the very first line."</p>
+  <p class="aside wide-only">
+    <kbd>"1"</kbd> " to " <kbd>"5"</kbd> " light the signs, " <kbd>"H"</kbd>
+    " holds after each line, and " <kbd>"N"</kbd> " skips ahead."
+  </p>
+}
+
+view Threads() {
+  live open = threads.unresolved(broadcast.performance)
+  live paid = threads.paid_off(broadcast.performance)
+
+  <Budget/>
+  <h2>"Open threads, oldest first"</h2>
+  if @open.is_empty() {
+    <p class="aside">
+      if @paid.is_empty() { "None yet. It’s a very dull play." } else { "All tied up, for now." }
+    </p>
+  }
+  <ol class="open">
+    for thread in @open { <OpenThread thread={thread}/> }
+  </ol>
+  if not @paid.is_empty() {
+    <h2>"Paid off"</h2>
+    <ul class="paid">
+      for thread in @paid {
+        <li class="tint-{thread.meaning.sign.name}">
+          <Icon name={icons.check}/>
+          {thread.meaning.twist.title}
+        </li>
+      }
+    </ul>
+  }
+}
+
+view Budget() {
+  live owed = threads.lines_owed(broadcast.performance)
+  live spare = threads.lines_to_spare(broadcast.performance)
+
+  <dl class="budget" class.overdrawn={@owed > @spare}>
+    <div><dt>"Lines owed"</dt><dd>{@owed}</dd></div>
+    <div><dt>"Lines to spare"</dt><dd>{@spare}</dd></div>
+  </dl>
+  if @owed > @spare {
+    <p class="overrun">"They can’t pay it all off now."</p>
+  }
+}
+
+view OpenThread(thread: Thread) {
+  // The title would give the cover away, so it waits until the crowd has finished.
+  live is_brand_new =
+    broadcast.phase == :reaction and thread.line == broadcast.performance.lines.size - 1
+
+  <li
+    class="tint-{thread.meaning.sign.name}"
+    class.next={broadcast.performance.next_thread() == thread.line}
+  >
+    <b class="title">
+      if @is_brand_new {
+        "{broadcast.line.speech.speaker.called} is thinking…"
+      } else {
+        {thread.meaning.twist.title}
+      }
+    </b>
+    <span class="kind">{thread.meaning.sign.meaning}</span>
+    <span class="waiting">{threads.status(broadcast.performance, thread.line)}</span>
+  </li>
+}

@@ -1,0 +1,66 @@
+import test_tabs { BrowserTab, css }
+import ../studio { light, on_air, skip_to }
+
+with test_tabs
+
+fn titles(tab: BrowserTab) -> List<Text> { tab.texts(css(".open .title")) }
+
+fn statuses(tab: BrowserTab) -> List<Text> { tab.texts(css(".open .waiting")) }
+
+// The lines owed, and then the lines to spare.
+fn budget(tab: BrowserTab) -> List<Text> { tab.texts(css(".budget dd")) }
+
+test "the board follows two threads from their signs to their payoffs" {
+  tab = on_air()
+  expect budget(tab) == ["0", "26"] and tab.is_visible("None yet. It’s a very dull play.")
+  light(tab, "Gasp")
+  tab.click("Next")
+  light(tab, "Gasp")
+  expect titles(tab) == ["The vanishing milk", "What’s in the shed?"]
+  expect statuses(tab) == ["Waiting for June", "Waiting for June"] and budget(tab) == ["4", "26"]
+
+  skip_to(tab, "There’s a letter.")
+  expect statuses(tab) == ["Up next", "Ready, behind an older thread"]
+  tab.click("Next")
+  expect tab.texts(css(".origin")) == ["Picking up: The vanishing milk"]
+  expect statuses(tab) == ["Waiting for scene 2", "Up next"] and budget(tab) == ["3", "25"]
+
+  // The younger thread is paid off first, because the older one needs Vera.
+  skip_to(tab, "The shed is a rocket")
+  expect tab.texts(css(".origin")) == ["Paying off: What’s in the shed?"]
+  expect tab.texts(css(".paid li")) == ["What’s in the shed?"]
+  expect statuses(tab) == ["Waiting for Vera"] and budget(tab) == ["1", "23"]
+  tab.click("Next")
+  expect tab.texts(css(".origin")) == ["Remembering: What’s in the shed?"]
+
+  skip_to(tab, "Very well, the milk was me.")
+  expect budget(tab) == ["0", "22"] and tab.is_visible("All tied up, for now.")
+}
+
+test "a thread's title is kept back until the actor has thought of something" {
+  tab = on_air()
+  tab.click("Sigh")
+  tab.click("Next")
+  expect titles(tab) == ["Edith is thinking…"] and tab.texts(css(".open .kind")) == ["a heartache"]
+  tab.click("Next")
+  expect titles(tab) == ["Edith and the milkman"]
+}
+
+test "the board says when the actors can no longer catch up" {
+  tab = on_air()
+  for _ in 0..12 {
+    light(tab, "Laugh")
+    tab.click("Next")
+  }
+
+  // Seven scripted lines asked for two each, and five ad-libs asked for one each.
+  expect budget(tab) == ["14", "21"] and not tab.is_visible("They can’t pay it all off now.")
+  tab.click("Next")
+  for _ in 0..16 {
+    light(tab, "Laugh")
+    tab.click("Next")
+  }
+
+  expect tab.is_visible("They can’t pay it all off now.")
+  expect statuses(tab).all(text => text == "No time left in this scene")
+}
