@@ -5,6 +5,7 @@ import ./stage/audience { Audience }
 import ./stage/stage { Stage }
 import ./views/board { Board }
 import ./views/caption { Caption }
+import ./views/credits { Ending }
 import ./views/desk { Desk }
 import ./views/sign_bank { SignBank }
 
@@ -32,12 +33,16 @@ view Page() {
     }}
   >
     <Desk/>
-    <main class="floor">
-      <Stage/>
-      <Caption/>
-      <SignBank/>
-      <Audience/>
-    </main>
-    <Board/>
+    if broadcast.phase == :credits { <Ending/> } else { <Floor/> }
   </div>
+}
+
+view Floor() {
+  <main class="floor">
+    <Stage/>
+    <Caption/>
+    <SignBank/>
+    <Audience/>
+  </main>
+  <Board/>
 }

@@ -32,3 +32,21 @@ pub fn skip_to(tab: BrowserTab, opening: Str) {
 
   panic("that line never came")
 }
+
+// Plays a whole show. `keys` has a sign's number for each line, or a dash to let the line go.
+pub fn perform(tab: BrowserTab, keys: Str) {
+  var at = 0
+  while tab.count(css(".credits")) == 0 {
+    if tab.count(css(".scene-card")) == 0 {
+      if at < keys.size and keys[at] != '-' {
+        tab.press("{Char(keys[at])}")
+        tab.press("n")
+        tab.press("n")
+      }
+
+      at += 1
+    }
+
+    tab.press("n")
+  }
+}

@@ -6,6 +6,7 @@ import ./blocking
 
 live mood: Mood = match (broadcast.phase, broadcast.lit) {
   (:reaction, _) => :startled
+  (:credits, _) => :merry
   (_, some(sign)) => mood_for(sign)
   else => :calm
 }
@@ -14,7 +15,7 @@ live mood: Mood = match (broadcast.phase, broadcast.lit) {
 live settled_count =
   broadcast.performance.lines.size - (if broadcast.phase == :reaction { 1 } else { 0 })
 
-// The whole company lines up under the title.
+// The whole company lines up under the title, and again for the credits.
 live on_stage: List<Role> = if broadcast.is_on_air {
   broadcast.performance.cue().on_stage
 } else {

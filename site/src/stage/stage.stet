@@ -25,6 +25,7 @@ pub view Stage() {
     match broadcast.phase {
       :titles => <TitleCard/>
       :scene_card => <SceneCard scene={@cue.scene}/>
+      :credits => <div class="title-card"><h2>"The End"</h2></div>
       else => {}
     }
   </div>

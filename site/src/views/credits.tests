@@ -1,0 +1,61 @@
+import test_tabs { css, wait }
+import ../studio { on_air, perform, words }
+
+with test_tabs
+
+test "a show that's left alone reaches its credits, with nothing to resolve" {
+  tab = on_air()
+  wait(3m)
+  expect tab.texts(css(".review h2")) == ["Family has tea"]
+    and tab.texts(css(".stars")) == ["★☆☆☆☆"]
+  expect tab.is_visible("Nothing at all") and tab.count(css(".unresolved li, .resolved li")) == 0
+  expect tab.texts(css(".cast li"))[0] == "Edith the mother"
+}
+
+test "the credits name what was paid off, and what each actor became" {
+  tab = on_air()
+  perform(tab, "25--2")
+  expect tab.texts(css(".resolved li")) == [
+    "The vanishing milk a clue",
+    "The confiscated footballs an outrage",
+    "June knows too much a clue",
+  ]
+
+  expect tab.texts(css(".cast li")) == [
+    "Edith the suspect",
+    "Walter the villain",
+    "June the suspect",
+    "Desmond her young man",
+    "Vera the aunt",
+  ]
+
+  expect tab.texts(css(".review h2")) == ["Nation grips its antimacassars"]
+  expect tab.texts(css(".verdict")) == ["3 threads paid off, and not one left hanging."]
+  expect tab.texts(css(".stars")) == ["★★☆☆☆"]
+}
+
+test "a tie between signs leaves the critic unsure, and an actor can be several things" {
+  tab = on_air()
+  perform(tab, "-1--54")
+  expect tab.texts(css(".review h2")) == ["Farce, thriller or tragedy? Critic has lie-down"]
+  expect tab.texts(css(".cast li"))[1] == "Walter the comic and villain"
+}
+
+test "every sign that was lit is in the credits, as paid off or as unresolved" {
+  tab = on_air()
+  perform(tab, "5".repeat(49))
+  unresolved = tab.texts(css(".unresolved b"))
+  expect unresolved.size + tab.count(css(".resolved li")) == 49
+  expect unresolved.has("Desmond the fortune hunter") and unresolved.last() == "Crimes against tea"
+  expect not tab.is_visible("Nothing at all")
+}
+
+test "going on air again starts afresh" {
+  tab = on_air()
+  tab.click("Hold")
+  perform(tab, "25")
+  tab.click("Go on air again")
+  tab.click("Next")
+  expect words(tab) == "We’re out of milk again." and tab.is_visible("On air")
+  expect tab.count(css(".open li, .paid li, .mark, .sign.lit")) == 0
+}
