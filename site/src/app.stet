@@ -1,4 +1,6 @@
+import site
 import widgets/shortcuts { Command }
+import widgets/toasts
 import ./broadcast
 import ./signs { Sign }
 import ./stage/audience { Audience }
@@ -8,6 +10,8 @@ import ./views/caption { Caption }
 import ./views/credits { Ending }
 import ./views/desk { Desk }
 import ./views/sign_bank { SignBank }
+
+const config = site.Config { base: "./" }
 
 type Key = light(Sign) | hold | next
 
@@ -34,6 +38,7 @@ view Page() {
   >
     <Desk/>
     if broadcast.phase == :credits { <Ending/> } else { <Floor/> }
+    <toasts.ToastList/>
   </div>
 }
 

@@ -1,6 +1,8 @@
 // The live broadcast: the show, and how far the studio has got with its last line.
+import router
 import tab
 import ./play/saturday
+import ./recording
 import ./show { Show }
 import ./signs { Sign }
 import ./timing
@@ -14,8 +16,15 @@ const settling_time = 1400ms
 // the studio settles.
 pub type Phase = titles | scene_card | line | pause | reaction | cover | settling | credits
 
-pub var performance = Show(saturday.cues)
-pub var phase = Phase.titles
+// A link to a finished show opens at that show's credits.
+fn linked_show() -> Show? { recording.replay(try router.query("signs")) }
+
+pub var performance = linked_show() else Show(saturday.cues)
+pub var phase: Phase = if @performance.is_over { :credits } else { :titles }
+pub var is_link_damaged = router.query("signs") is not none and not @performance.is_over
+
+// During a rerun, this is the finished show whose signs are being followed.
+pub var original: Show? = none
 
 // A sign that's pressed during a line waits for the actor to finish.
 pub var armed: Sign? = none
@@ -24,9 +33,26 @@ pub var is_holding = false
 pub live line = @performance.last_line()
 pub live is_on_air = @phase is not (:titles | :credits)
 pub live lit: Sign? = if @is_on_air { @line.sign() } else { none }
-pub live takes_sign = @phase is :line | :pause
+pub live takes_sign = @original is none and @phase is :line | :pause
+pub live is_waiting_for_sign = @takes_sign and @phase == :pause
 
 pub fn start() {
+  router.replace("?")
+  @original = none
+  begin()
+}
+
+pub fn start_rerun() {
+  @original = @performance
+  begin()
+}
+
+pub fn leave_rerun() {
+  @performance = @original.take() else return
+  @phase = :credits
+}
+
+fn begin() {
   @performance = Show(saturday.cues)
   @armed = none
   @is_holding = false
@@ -34,10 +60,11 @@ pub fn start() {
 }
 
 pub fn press(sign: Sign) {
-  match @phase {
-    :line => @armed = if @armed == sign { none } else { sign }
-    :pause => light(sign)
-    else => return
+  if not @takes_sign { return }
+  if @phase == :pause {
+    light(sign)
+  } else {
+    @armed = if @armed == sign { none } else { sign }
   }
 }
 
@@ -61,7 +88,7 @@ fn light(sign: Sign) {
 fn move_on() {
   match @phase {
     :titles | :credits => return
-    :scene_card => @phase = :line
+    :scene_card => begin_line()
     :line => if @armed is some(sign) { light(sign) } else { @phase = :pause }
     :reaction => @phase = :cover
     :cover => @phase = :settling
@@ -72,13 +99,30 @@ fn move_on() {
 fn next_line() {
   scene = copy @line.scene
   @performance.advance()
-  @phase = if @performance.is_over {
-    :credits
+  if @performance.is_over {
+    roll_credits()
   } else if @line.scene != scene {
-    :scene_card
+    @phase = :scene_card
   } else {
-    :line
+    begin_line()
   }
+}
+
+fn begin_line() {
+  @armed = if @original is some(original) {
+    original.lines[@performance.lines.size - 1].sign()
+  } else {
+    none
+  }
+
+  @phase = :line
+}
+
+// The address becomes the show's link, so a reload doesn't lose the transcript.
+fn roll_credits() {
+  @original = none
+  @phase = :credits
+  router.replace("?signs={recording.record(@performance)}")
 }
 
 // A hold lets an actor or the crowd finish, and stops the show at the next silence.
@@ -92,7 +136,7 @@ task keep_time {
     :titles | :credits => return
     :scene_card => await sleep(card_time)
     :line => await sleep(timing.length(@line.speech.words))
-    :pause => await sleep(sign_time)
+    :pause => await sleep(if @takes_sign { sign_time } else { settling_time })
     :reaction => await sleep(reaction_time)
     :cover => await sleep(timing.length(@line.meaning?.twist.cover else ""))
     :settling => await sleep(settling_time)

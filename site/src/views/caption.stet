@@ -16,7 +16,11 @@ pub view Caption() {
 
 view Invitation() {
   <p class="invitation">
-    "Nothing happens in this play. But you work the signs, and the actors believe the audience."
+    if broadcast.is_link_damaged {
+      "That link to a show is damaged, or was cut short. You can still put on your own."
+    } else {
+      "Nothing happens in this play. But you work the signs, and the actors believe the audience."
+    }
   </p>
   <button class="primary" autofocus on.click={broadcast.start()}>"Go on air"</button>
 }

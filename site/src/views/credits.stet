@@ -4,6 +4,7 @@ import ../cast { Role }
 import ../notices
 import ../stage/stage { Stage }
 import ../threads { Thread }
+import ./paper { Paper }
 
 pub view Ending() {
   <main class="ending">
@@ -11,10 +12,12 @@ pub view Ending() {
       <div class="curtain-call"><Stage/></div>
       <Review/>
       <div class="actions">
-        <button class="primary" on.click={broadcast.start()}>"Go on air again"</button>
+        <button class="primary" on.click={broadcast.start()}>"Put on a new show"</button>
+        <button on.click={broadcast.start_rerun()}>"Watch the rerun"</button>
       </div>
       <Roll/>
     </section>
+    <Paper/>
   </main>
 }
 

@@ -54,7 +54,7 @@ test "going on air again starts afresh" {
   tab = on_air()
   tab.click("Hold")
   perform(tab, "25")
-  tab.click("Go on air again")
+  tab.click("Put on a new show")
   tab.click("Next")
   expect words(tab) == "We’re out of milk again." and tab.is_visible("On air")
   expect tab.count(css(".open li, .paid li, .mark, .sign.lit")) == 0

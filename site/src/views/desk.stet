@@ -11,7 +11,13 @@ pub view Desk() {
     </h1>
     if broadcast.is_on_air {
       <p class="on-air" class.held={broadcast.is_holding}>
-        if broadcast.is_holding { "Holding" } else { "On air" }
+        if broadcast.is_holding {
+          "Holding"
+        } else if broadcast.original is not none {
+          "Rerun"
+        } else {
+          "On air"
+        }
       </p>
     }
     <div class="controls">
@@ -34,4 +40,7 @@ view PaceControls() {
     <Icon name={icons.step_forward}/>
     "Next"
   </button>
+  if broadcast.original is not none {
+    <button class="ghost small" on.click={broadcast.leave_rerun()}>"Leave the rerun"</button>
+  }
 }

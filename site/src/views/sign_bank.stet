@@ -5,7 +5,7 @@ import ../signs { Sign }
 pub view SignBank() {
   <div class="bank" role="group" aria-label="Audience signs">
     <div class="rail">
-      if broadcast.phase == :pause and not broadcast.is_holding { <div class="fuse"></div> }
+      if broadcast.is_waiting_for_sign and not broadcast.is_holding { <div class="fuse"></div> }
     </div>
     for sign in Sign.all { <SignButton sign={sign}/> }
   </div>
@@ -14,13 +14,13 @@ pub view SignBank() {
 // A sign that's out of use isn't `disabled`, since that would take the keyboard's focus from it.
 view SignButton(sign: Sign) {
   live is_lit = broadcast.lit == sign
-  live is_armed = broadcast.armed == sign
+  live is_armed = broadcast.takes_sign and broadcast.armed == sign
 
   <button
     class="plain sign tint-{sign.name}"
     class.lit={@is_lit}
     class.armed={@is_armed}
-    class.ready={broadcast.phase == :pause}
+    class.ready={broadcast.is_waiting_for_sign}
     aria-label={sign.label}
     aria-pressed={@is_lit or @is_armed}
     aria-disabled={not broadcast.takes_sign}

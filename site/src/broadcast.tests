@@ -1,0 +1,52 @@
+import test_tabs { becomes_true, css, open_tab, wait }
+import ./studio { cover, on_air, perform, words }
+
+with test_tabs
+
+// A gasp at the milk, and then 24 lines with no sign.
+const milk_link = "/?signs=g------------------------"
+
+test "a copied link shows a friend the same transcript, and so does a reload" {
+  tab = on_air()
+  perform(tab, "2-4-1--35")
+  transcript = tab.texts(css(".paper p"))
+  tab.click("Copy link")
+  link = tab.copied() else panic("nothing was copied")
+  expect link.starts_with("http") and link.ends_with(tab.address())
+  expect tab.address().starts_with("/?signs=g-s-l--ab-")
+  expect open_tab(tab.address(), browser: "friend").texts(css(".paper p")) == transcript
+  tab.reload()
+  expect tab.texts(css(".paper p")) == transcript
+}
+
+test "a damaged link says so, and a new show can still go on" {
+  tab = open_tab("/?signs=g---")
+  expect tab.has_text(css(".caption"), "That link to a show is damaged")
+  tab.click("Go on air")
+  tab.click("Next")
+  expect words(tab) == "We’re out of milk again." and not tab.address().contains("signs")
+}
+
+test "a rerun lights the same signs by itself, and ignores the viewer's" {
+  tab = open_tab(milk_link)
+  transcript = tab.texts(css(".paper p"))
+  tab.click("Watch the rerun")
+  wait(3s)
+  tab.press("5")
+  expect tab.is_visible("Rerun") and tab.count(css(".sign.armed")) == 0
+  expect becomes_true(10s, () => cover(tab).starts_with("That’s nine pints"))
+  perform(tab, "111111")
+  expect tab.texts(css(".paper p")) == transcript and tab.address() == milk_link
+}
+
+test "leaving a rerun goes back to its credits, and the next show is the viewer's own" {
+  tab = open_tab(milk_link)
+  tab.click("Watch the rerun")
+  tab.click("Next")
+  tab.click("Leave the rerun")
+  wait(1m)
+  expect tab.texts(css(".resolved b")) == ["The vanishing milk"]
+  tab.click("Put on a new show")
+  perform(tab, "")
+  expect tab.texts(css(".review h2")) == ["Family has tea"]
+}

@@ -1,0 +1,16 @@
+test "any show can be played back from its recording" (signs: List<Sign?>) {
+  var show = Show(saturday.cues)
+  while not show.is_over {
+    if signs.get(show.lines.size - 1) is some(some(sign)) { expect show.light(sign) }
+    show.advance()
+  }
+
+  expect replay(record(show)) == show
+}
+
+test "a code that's too short, too long or mistyped is refused" {
+  expect replay("-".repeat(23))?.lines.size == 23
+  expect replay(each("", "g", "-".repeat(22), "-".repeat(24), "x" + "-".repeat(22), "é")) is none
+}
+
+test "each sign has its own letter" { expect Sign.all.map(sign => letter(sign)) == "lgasb".bytes }

@@ -1,0 +1,56 @@
+import test_tabs { css }
+import ../studio { on_air, perform }
+
+with test_tabs
+
+const opening = """
+  AN ORDINARY SATURDAY
+  As broadcast live
+
+  SCENE 1. THE KITCHEN, MORNING
+
+  (Edith and Walter are at breakfast.)
+
+  EDITH: We’re out of milk again. [GASPS] That’s nine pints since Thursday, Walter. And nobody in this house takes milk.
+
+  WALTER: I shall be in the shed for most of the morning.
+
+  (June comes in with the post.)
+
+  JUNE: There’s a letter. It’s from Canada.
+
+  JUNE: I’ve found the milk bottles, Mother.
+  """
+
+test "the transcript has every line, with its reaction and its cover" {
+  tab = on_air()
+  perform(tab, "2")
+  expect tab.count(css(".paper .speech")) == 23 + 2 and tab.count(css(".paper small")) == 2
+  expect tab.texts(css(".paper .speech"))[0] == "Edith We’re out of milk again."
+  expect tab.texts(css(".paper .covered"))
+    == ["Gasps That’s nine pints since Thursday, Walter. And nobody in this house takes milk."]
+
+  expect tab.texts(css(".paper h3")) == [
+    "Scene 1. The kitchen, morning",
+    "Scene 2. The garden, afternoon",
+    "Scene 3. The parlour, evening",
+  ]
+
+  tab.click("Copy transcript")
+  expect tab.is_visible("The transcript is copied.")
+  copied = tab.copied() else panic("nothing was copied")
+  expect copied.starts_with(opening)
+  expect copied.ends_with(
+    "EDITH: Well. I’ll put the kettle on.\n\nLEFT UNRESOLVED\nNothing at all\n"
+  )
+}
+
+test "a downloaded transcript lists the same loose ends as the credits" {
+  tab = on_air()
+  perform(tab, "4".repeat(49))
+  tab.click("Download")
+  [file] = tab.downloads() else panic("one file should have been downloaded")
+  (_, some(loose_ends)) = file.text().cut_text("LEFT UNRESOLVED\n") else panic("no list")
+  titles = tab.texts(css(".unresolved b"))
+  expect titles.size > 0 and loose_ends == titles.map(title => "- {title} (a heartache)\n").join("")
+}
