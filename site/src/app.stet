@@ -3,6 +3,8 @@ import widgets/shortcuts { Command }
 import widgets/toasts
 import ./broadcast
 import ./signs { Sign }
+import ./sound/loudspeaker { Loudspeaker, WebAudio }
+import ./sound/mixer
 import ./stage/audience { Audience }
 import ./stage/stage { Stage }
 import ./views/board { Board }
@@ -11,17 +13,35 @@ import ./views/credits { Ending }
 import ./views/desk { Desk }
 import ./views/sign_bank { SignBank }
 
+with Loudspeaker = WebAudio {}
+
 const config = site.Config { base: "./" }
 
-type Key = light(Sign) | hold | next
+type Key = light(Sign) | hold | next | mute
 
 fn commands() -> List<Command<Key>> {
-  if not broadcast.is_on_air { return [] }
-  Sign.all.map(sign => Command { id: Key.light(sign), label: sign.label, keys: "{Int(sign) + 1}" })
-    + [
-      Command { id: Key.hold, label: "Hold", keys: "h" },
-      Command { id: Key.next, label: "Next", keys: "n" },
-    ]
+  var found = Sign.all.map(sign => Command {
+    id: Key.light(sign),
+    label: sign.label,
+    keys: "{Int(sign) + 1}",
+  })
+
+  found.push(Command { id: :mute, label: "Mute", keys: "m" })
+  if broadcast.is_on_air {
+    found.push(Command { id: :hold, label: "Hold", keys: "h" })
+    found.push(Command { id: :next, label: "Next", keys: "n" })
+  }
+
+  found
+}
+
+fn obey(key: Key) {
+  match key {
+    :light(sign) => broadcast.press(sign)
+    :hold => broadcast.toggle_hold()
+    :next => broadcast.skip()
+    :mute => mixer.toggle_mute()
+  }
 }
 
 view Page() {
@@ -29,12 +49,7 @@ view Page() {
 
   <div
     class="studio dark"
-    on.keydown={match @listener.press(event, commands()) {
-      :light(sign) => broadcast.press(sign)
-      :hold => broadcast.toggle_hold()
-      :next => broadcast.skip()
-      none => return
-    }}
+    on.keydown={if @listener.press(event, commands()) is some(key) { obey(key) }}
   >
     <Desk/>
     if broadcast.phase == :credits { <Ending/> } else { <Floor/> }

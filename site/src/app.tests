@@ -1,7 +1,7 @@
 import test_tabs { becomes_true, css, open_tab, wait }
-import ./studio { cover, light, on_air, skip_to, wait_for_pause, words }
+import ./studio { Silence, cover, light, on_air, skip_to, wait_for_pause, words }
 
-with test_tabs
+with test_tabs, Loudspeaker = Silence {}
 
 const milk = "We’re out of milk again."
 const shed = "I shall be in the shed for most of the morning."
@@ -9,6 +9,7 @@ const shed = "I shall be in the shed for most of the morning."
 test "nothing happens until the show goes on air, and then it runs by itself" {
   tab = open_tab("/")
   tab.press("2")
+  expect tab.count(css(".audience.doing-gasp")) == 1
   wait(1m)
   expect words(tab) == "" and tab.count(css(".sign.lit, .sign.armed")) == 0
   tab.click("Go on air")

@@ -5,6 +5,7 @@ import ./play/saturday
 import ./recording
 import ./show { Show }
 import ./signs { Sign }
+import ./sound/mixer
 import ./timing
 
 const card_time = 2200ms
@@ -30,9 +31,13 @@ pub var original: Show? = none
 pub var armed: Sign? = none
 pub var is_holding = false
 
+// Before the show, a sign can be tried out on the crowd.
+var warming_up: Sign? = none
+
 pub live line = @performance.last_line()
 pub live is_on_air = @phase is not (:titles | :credits)
-pub live lit: Sign? = if @is_on_air { @line.sign() } else { none }
+pub live lit: Sign? = if @is_on_air { @line.sign() } else { @warming_up }
+pub live reaction: Sign? = if @phase is :titles | :reaction { @lit } else { none }
 pub live takes_sign = @original is none and @phase is :line | :pause
 pub live is_waiting_for_sign = @takes_sign and @phase == :pause
 
@@ -53,6 +58,7 @@ pub fn leave_rerun() {
 }
 
 fn begin() {
+  mixer.wake()
   @performance = Show(saturday.cues)
   @armed = none
   @is_holding = false
@@ -60,12 +66,23 @@ fn begin() {
 }
 
 pub fn press(sign: Sign) {
+  if @phase == :titles { warm_up(sign) }
   if not @takes_sign { return }
   if @phase == :pause {
     light(sign)
   } else {
     @armed = if @armed == sign { none } else { sign }
   }
+}
+
+action warm_up(sign: Sign) {
+  restart if running
+
+  @warming_up = sign
+  mixer.wake()
+  mixer.react(sign)
+  await sleep(reaction_time)
+  @warming_up = none
 }
 
 pub fn toggle_hold() { @is_holding = not @is_holding }
@@ -82,7 +99,9 @@ pub fn skip() {
 
 fn light(sign: Sign) {
   @armed = none
-  if @performance.light(sign) { @phase = :reaction }
+  if not @performance.light(sign) { return }
+  @phase = :reaction
+  mixer.react(sign)
 }
 
 fn move_on() {

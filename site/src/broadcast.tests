@@ -1,7 +1,8 @@
 import test_tabs { becomes_true, css, open_tab, wait }
-import ./studio { cover, on_air, perform, words }
+import ./sound/loudspeaker { Loudspeaker }
+import ./studio { Silence, cover, on_air, perform, words }
 
-with test_tabs
+with test_tabs, Loudspeaker = Silence {}
 
 // A gasp at the milk, and then 24 lines with no sign.
 const milk_link = "/?signs=g------------------------"

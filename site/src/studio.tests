@@ -1,5 +1,16 @@
 // Steps that the page tests share.
 import test_tabs { BrowserTab, becomes_true, css, open_tab }
+import ./sound/clips { Clip }
+import ./sound/loudspeaker { Loudspeaker }
+
+// With this in place of Web Audio, a test needs no real browser, and can see what was played.
+pub data Silence {}
+
+pub Silence is Loudspeaker {
+  fn wake(self) {}
+  fn play(self, _clip: Clip) {}
+  fn set_muted(self, _is_muted: Bool) {}
+}
 
 // Opens the page and goes as far as the start of the first line.
 pub fn on_air() -> BrowserTab {

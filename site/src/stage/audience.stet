@@ -1,6 +1,5 @@
 // The back two rows of the audience, in silhouette.
 import ../broadcast
-import ../signs { Sign }
 
 const seats_in_row = 32
 const seat_width = 56
@@ -14,10 +13,8 @@ table headgear(seat: Int) -> Str {
 }
 
 pub view Audience() {
-  live reaction: Sign? = if broadcast.phase == :reaction { broadcast.lit } else { none }
-
   <svg
-    class="audience doing-{@reaction?.name else "nothing"} tint-{broadcast.lit?.name else "none"}"
+    class="audience doing-{broadcast.reaction?.name else "nothing"} tint-{broadcast.lit?.name else "none"}"
     viewBox="0 0 {seats_in_row * seat_width} 84"
     preserveAspectRatio="xMidYMax slice"
     aria-hidden="true"

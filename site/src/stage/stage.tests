@@ -1,7 +1,8 @@
 import test_tabs { css, wait }
-import ../studio { light, on_air, skip_to, words }
+import ../sound/loudspeaker { Loudspeaker }
+import ../studio { Silence, light, on_air, skip_to, words }
 
-with test_tabs
+with test_tabs, Loudspeaker = Silence {}
 
 test "each scene opens with its card, and has its own set" {
   tab = on_air()

@@ -22,7 +22,9 @@ view Instructions() {
       " They have only so many lines to spare, and the credits list whatever is left hanging."
     </li>
   </ol>
-  <p class="aside">"Try a gasp at the very first line."</p>
+  <p class="aside">
+    "Press a sign now to warm the crowd up. Then try a gasp at the very first line."
+  </p>
   <p class="aside wide-only">
     <kbd>"1"</kbd> " to " <kbd>"5"</kbd> " light the signs, " <kbd>"H"</kbd>
     " holds after each line, and " <kbd>"N"</kbd> " skips ahead."

@@ -1,7 +1,8 @@
 import test_tabs { BrowserTab, css }
-import ../studio { light, on_air, skip_to }
+import ../sound/loudspeaker { Loudspeaker }
+import ../studio { Silence, light, on_air, skip_to }
 
-with test_tabs
+with test_tabs, Loudspeaker = Silence {}
 
 fn titles(tab: BrowserTab) -> List<Text> { tab.texts(css(".open .title")) }
 

@@ -1,7 +1,8 @@
 import test_tabs { css, wait }
-import ../studio { on_air, perform, words }
+import ../sound/loudspeaker { Loudspeaker }
+import ../studio { Silence, on_air, perform, words }
 
-with test_tabs
+with test_tabs, Loudspeaker = Silence {}
 
 test "a show that's left alone reaches its credits, with nothing to resolve" {
   tab = on_air()

@@ -1,5 +1,6 @@
 // The bar along the top, with the controls for the pace of the show.
 import icons { Icon }
+import ../sound/mixer
 import ../broadcast
 
 pub view Desk() {
@@ -22,6 +23,7 @@ pub view Desk() {
     }
     <div class="controls">
       if broadcast.is_on_air { <PaceControls/> }
+      <SoundControls/>
     </div>
   </header>
 }
@@ -43,4 +45,16 @@ view PaceControls() {
   if broadcast.original is not none {
     <button class="ghost small" on.click={broadcast.leave_rerun()}>"Leave the rerun"</button>
   }
+}
+
+view SoundControls() {
+  <button
+    class="ghost small"
+    aria-pressed={mixer.is_muted}
+    aria-keyshortcuts="m"
+    on.click={mixer.toggle_mute()}
+  >
+    <Icon name={if mixer.is_muted { icons.volume_x } else { icons.volume_2 }}/>
+    "Mute"
+  </button>
 }

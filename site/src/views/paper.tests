@@ -1,7 +1,8 @@
 import test_tabs { css }
-import ../studio { on_air, perform }
+import ../sound/loudspeaker { Loudspeaker }
+import ../studio { Silence, on_air, perform }
 
-with test_tabs
+with test_tabs, Loudspeaker = Silence {}
 
 const opening = """
   AN ORDINARY SATURDAY

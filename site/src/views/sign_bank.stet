@@ -23,7 +23,7 @@ view SignButton(sign: Sign) {
     class.ready={broadcast.is_waiting_for_sign}
     aria-label={sign.label}
     aria-pressed={@is_lit or @is_armed}
-    aria-disabled={not broadcast.takes_sign}
+    aria-disabled={broadcast.is_on_air and not broadcast.takes_sign}
     aria-keyshortcuts="{Int(sign) + 1}"
     on.click={broadcast.press(sign)}
   >

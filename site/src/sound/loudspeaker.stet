@@ -1,0 +1,81 @@
+// Plays clips through the browser's Web Audio.
+import browser
+import ./clips { Clip }
+import ./tape { Noise, sample_count, sample_rate }
+
+pub port Loudspeaker {
+  // A browser only allows sound to start in answer to a click or a key.
+  wake()
+  play(clip: Clip)
+  set_muted(is_muted: Bool)
+}
+
+// A clip goes into `input`, and reaches `volume` both directly and by way of the room's echo.
+data Wiring { context: AudioContext, input: GainNode, volume: GainNode }
+
+var wired: Wiring? = none
+
+pub data WebAudio {}
+
+pub WebAudio is Loudspeaker {
+  fn wake(self) {
+    if loudspeaker.wired is none and window.supports("AudioContext") {
+      loudspeaker.wired = wire_up()
+    }
+  }
+
+  fn play(self, clip: Clip) {
+    wiring = loudspeaker.wired else return
+    recorded = clips.render(clip)
+    source = AudioBufferSourceNode(wiring.context, buffer: buffer_of(recorded.left, recorded.right))
+    source.connect(wiring.input)
+    source.start()
+  }
+
+  fn set_muted(self, is_muted: Bool) {
+    wiring = loudspeaker.wired else return
+    wiring.volume.gain.set_target_at_time(
+      if is_muted { 0.0 } else { 0.8 },
+      wiring.context.current_time,
+      0.02,
+    )
+  }
+}
+
+fn wire_up() -> Wiring {
+  context = AudioContext()
+  (input, volume) = (GainNode(context), GainNode(context, gain: 0.8))
+  (room, echo) = (
+    ConvolverNode(context, buffer: room_response(context.sample_rate)),
+    GainNode(context, gain: 0.3),
+  )
+  limiter = DynamicsCompressorNode(context, threshold: -6, knee: 6, ratio: 12)
+  input.connect(limiter)
+  input.connect(room)
+  room.connect(echo)
+  echo.connect(limiter)
+  limiter.connect(volume)
+  volume.connect(context.destination)
+  Wiring { context, input, volume }
+}
+
+fn buffer_of(left: [F64], right: [F64], rate: F64 = sample_rate) -> AudioBuffer {
+  buffer = AudioBuffer(length: left.size, number_of_channels: 2, sample_rate: rate)
+  buffer.copy_to_channel(left.map(sample => F32(sample)), 0)
+  buffer.copy_to_channel(right.map(sample => F32(sample)), 1)
+  buffer
+}
+
+// A studio's echo is close to noise that dies away in under a second. A convolver needs it at the
+// context's own rate.
+fn room_response(rate: F64) -> AudioBuffer {
+  count = (rate * 0.8).to_int_clamped(1, 200_000)
+  var noise = Noise(1957), left = List<F64>(), right = List<F64>()
+  for i in 0..count {
+    level = (-7.0 * F64(i) / F64(count)).exp()
+    left.push(noise.between(-level, level))
+    right.push(noise.between(-level, level))
+  }
+
+  buffer_of(left, right, rate: rate)
+}

@@ -1,0 +1,38 @@
+import test_tabs { open_tab, wait }
+import ../studio { Silence, light, on_air }
+
+with test_tabs, Loudspeaker = Silence {}
+
+fn reactions() -> List<Sign> {
+  Loudspeaker.play.calls.filter_map(call => if call.args.clip is :reaction(sign, _) {
+    some(sign)
+  } else {
+    none
+  })
+}
+
+test "the crowd is heard once for each sign that's lit, and not for one that's refused" {
+  tab = on_air()
+  light(tab, "Boo")
+  tab.click("Laugh")
+  tab.click("Next")
+  light(tab, "Sigh")
+  expect reactions() == [:boo, :sigh]
+}
+
+test "the crowd can be warmed up before the show" {
+  tab = open_tab("/")
+  tab.click("Applaud")
+  expect reactions() == [:applaud] and Loudspeaker.wake.calls.size == 1
+}
+
+test "nothing is played while the sound is muted" {
+  tab = open_tab("/")
+  tab.press("m")
+  tab.click("Gasp")
+  tab.click("Go on air")
+  wait(10s)
+  expect Loudspeaker.play.calls.is_empty()
+  tab.click("Mute")
+  expect Loudspeaker.set_muted.calls.map(call => call.args.is_muted) == [true, false]
+}
