@@ -6,7 +6,6 @@ import ./recording
 import ./show { Show }
 import ./signs { Sign }
 import ./sound/mixer
-import ./timing
 
 const card_time = 2200ms
 const sign_time = 2800ms
@@ -55,6 +54,7 @@ pub fn start_rerun() {
 pub fn leave_rerun() {
   @performance = @original.take() else return
   @phase = :credits
+  mixer.hush()
 }
 
 fn begin() {
@@ -89,6 +89,7 @@ pub fn toggle_hold() { @is_holding = not @is_holding }
 
 // Skips whatever is playing, but never a sign that's waiting or the actor's answer to it.
 pub fn skip() {
+  mixer.hush()
   match @phase {
     :titles | :credits => return
     :line if @armed is none => next_line()
@@ -154,15 +155,17 @@ task keep_time {
   match @phase {
     :titles | :credits => return
     :scene_card => await sleep(card_time)
-    :line => await sleep(timing.length(@line.speech.words))
+    :line => await speak(@line.speech.words)
     :pause => await sleep(if @takes_sign { sign_time } else { settling_time })
     :reaction => await sleep(reaction_time)
-    :cover => await sleep(timing.length(@line.meaning?.twist.cover else ""))
+    :cover => await speak(@line.meaning?.twist.cover else panic("only a lit line is covered"))
     :settling => await sleep(settling_time)
   }
 
   move_on()
 }
+
+fn speak(words: Text) { await mixer.speak(@line.speech.speaker, words, @line.sign()) }
 
 // Nobody should come back from another tab to find that the play went on without them.
 task hold_when_hidden {

@@ -9,6 +9,7 @@ pub data Silence {}
 pub Silence is Loudspeaker {
   fn wake(self) {}
   fn play(self, _clip: Clip) {}
+  fn hush(self) {}
   fn set_muted(self, _is_muted: Bool) {}
 }
 

@@ -1,12 +1,15 @@
 // Everything that the studio can sound.
+import ../cast { Role }
 import ../signs { Sign }
 import ./crowd
 import ./tape { Tape }
+import ./voices
 
-pub type Clip = reaction(Sign, seed: Int)
+pub type Clip = reaction(Sign, seed: Int) | speech(Role, words: Text, after: Sign?)
 
 pub fn render(clip: Clip) -> Tape {
   match clip {
     :reaction(sign, seed) => crowd.reaction(sign, seed)
+    :speech(role, words, after) => voices.speak(role, words, after)
   }
 }

@@ -7,6 +7,9 @@ pub port Loudspeaker {
   // A browser only allows sound to start in answer to a click or a key.
   wake()
   play(clip: Clip)
+
+  // Cuts off whoever is speaking, and leaves the crowd to finish.
+  hush()
   set_muted(is_muted: Bool)
 }
 
@@ -14,6 +17,7 @@ pub port Loudspeaker {
 data Wiring { context: AudioContext, input: GainNode, volume: GainNode }
 
 var wired: Wiring? = none
+var speaking: AudioBufferSourceNode? = none
 
 pub data WebAudio {}
 
@@ -30,6 +34,11 @@ pub WebAudio is Loudspeaker {
     source = AudioBufferSourceNode(wiring.context, buffer: buffer_of(recorded.left, recorded.right))
     source.connect(wiring.input)
     source.start()
+    if clip is :speech(..) { loudspeaker.speaking = source }
+  }
+
+  fn hush(self) {
+    if loudspeaker.speaking.take() is some(source) { source.stop() }
   }
 
   fn set_muted(self, is_muted: Bool) {

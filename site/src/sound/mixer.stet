@@ -1,5 +1,7 @@
 // The listener's choices about sound.
+import ../cast { Role }
 import ../signs { Sign }
+import ../timing
 import ./clips { Clip }
 import ./loudspeaker { Loudspeaker }
 
@@ -19,3 +21,11 @@ pub fn play(clip: Clip) {
 
 // It's a different crowd each time, so that no two laughs are alike.
 pub fn react(sign: Sign) { play(:reaction(sign, Random.below(1_000_000))) }
+
+// Waits until the actor has finished.
+pub fn speak(role: Role, words: Text, after: Sign?) {
+  play(:speech(role, words, after))
+  await sleep(timing.length(words))
+}
+
+pub fn hush() { Loudspeaker.hush() }

@@ -36,3 +36,14 @@ test "nothing is played while the sound is muted" {
   tab.click("Mute")
   expect Loudspeaker.set_muted.calls.map(call => call.args.is_muted) == [true, false]
 }
+
+test "an actor speaks their line plainly, covers in the sign's manner, and stops if skipped" {
+  tab = on_air()
+  light(tab, "Sigh")
+  clips = Loudspeaker.play.calls.map(call => call.args.clip).filter(clip => clip is :speech(..))
+  expect clips.size == 2 and clips[0] == :speech(:edith, "We’re out of milk again.", none)
+  expect clips[1] is :speech(:edith, words, :sigh) and words.starts_with("He used to leave")
+  hushes = Loudspeaker.hush.calls.size
+  tab.click("Next")
+  expect Loudspeaker.hush.calls.size == hushes + 1
+}
