@@ -1,6 +1,7 @@
 // The live broadcast: the show, and how far the studio has got with its last line.
 import router
 import tab
+import ./threads
 import ./play/saturday
 import ./recording
 import ./show { Show }
@@ -34,6 +35,7 @@ pub var is_holding = false
 var warming_up: Sign? = none
 
 pub live line = @performance.last_line()
+pub live origin = threads.origin(@performance, @performance.lines.size - 1)
 pub live is_on_air = @phase is not (:titles | :credits)
 pub live lit: Sign? = if @is_on_air { @line.sign() } else { @warming_up }
 pub live reaction: Sign? = if @phase is :titles | :reaction { @lit } else { none }
@@ -59,10 +61,11 @@ pub fn leave_rerun() {
 
 fn begin() {
   mixer.wake()
+  mixer.hush()
   @performance = Show(saturday.cues)
   @armed = none
   @is_holding = false
-  @phase = :scene_card
+  begin_scene()
 }
 
 pub fn press(sign: Sign) {
@@ -109,7 +112,7 @@ fn move_on() {
   match @phase {
     :titles | :credits => return
     :scene_card => begin_line()
-    :line => if @armed is some(sign) { light(sign) } else { @phase = :pause }
+    :line => if @armed is some(sign) { light(sign) } else { begin_pause() }
     :reaction => @phase = :cover
     :cover => @phase = :settling
     :pause | :settling => next_line()
@@ -122,10 +125,15 @@ fn next_line() {
   if @performance.is_over {
     roll_credits()
   } else if @line.scene != scene {
-    @phase = :scene_card
+    begin_scene()
   } else {
     begin_line()
   }
+}
+
+fn begin_scene() {
+  @phase = :scene_card
+  mixer.play(:music(:opening(@line.scene)))
 }
 
 fn begin_line() {
@@ -138,10 +146,16 @@ fn begin_line() {
   @phase = :line
 }
 
+fn begin_pause() {
+  @phase = :pause
+  if @origin is some((:pays_off, _)) { mixer.play(:music(:payoff)) }
+}
+
 // The address becomes the show's link, so a reload doesn't lose the transcript.
 fn roll_credits() {
   @original = none
   @phase = :credits
+  mixer.play(:music(:closing))
   router.replace("?signs={recording.record(@performance)}")
 }
 

@@ -8,7 +8,7 @@ pub port Loudspeaker {
   wake()
   play(clip: Clip)
 
-  // Cuts off whoever is speaking, and leaves the crowd to finish.
+  // Cuts off the actor or the organ, and leaves the crowd to finish.
   hush()
   set_muted(is_muted: Bool)
 }
@@ -17,7 +17,7 @@ pub port Loudspeaker {
 data Wiring { context: AudioContext, input: GainNode, volume: GainNode }
 
 var wired: Wiring? = none
-var speaking: AudioBufferSourceNode? = none
+var soloist: AudioBufferSourceNode? = none
 
 pub data WebAudio {}
 
@@ -34,11 +34,11 @@ pub WebAudio is Loudspeaker {
     source = AudioBufferSourceNode(wiring.context, buffer: buffer_of(recorded.left, recorded.right))
     source.connect(wiring.input)
     source.start()
-    if clip is :speech(..) { loudspeaker.speaking = source }
+    if clip is not :reaction(..) { loudspeaker.soloist = source }
   }
 
   fn hush(self) {
-    if loudspeaker.speaking.take() is some(source) { source.stop() }
+    if loudspeaker.soloist.take() is some(source) { source.stop() }
   }
 
   fn set_muted(self, is_muted: Bool) {

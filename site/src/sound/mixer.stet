@@ -20,7 +20,10 @@ pub fn play(clip: Clip) {
 }
 
 // It's a different crowd each time, so that no two laughs are alike.
-pub fn react(sign: Sign) { play(:reaction(sign, Random.below(1_000_000))) }
+pub fn react(sign: Sign) {
+  play(:reaction(sign, Random.below(1_000_000)))
+  if sign == :gasp { play(:music(:suspense)) }
+}
 
 // Waits until the actor has finished.
 pub fn speak(role: Role, words: Text, after: Sign?) {

@@ -47,3 +47,18 @@ test "an actor speaks their line plainly, covers in the sign's manner, and stops
   tab.click("Next")
   expect Loudspeaker.hush.calls.size == hushes + 1
 }
+
+test "the organ opens each scene, and marks a gasp, its payoff and the credits" {
+  tab = on_air()
+  light(tab, "Gasp")
+  wait(4m)
+  tunes = Loudspeaker.play.calls.map(call => call.args.clip).filter(clip => clip is :music(_))
+  expect tunes == [
+    :music(:opening(:kitchen)),
+    :music(:suspense),
+    :music(:opening(:garden)),
+    :music(:payoff),
+    :music(:opening(:parlour)),
+    :music(:closing),
+  ]
+}

@@ -1,7 +1,6 @@
 // The words that are being spoken.
 import ../broadcast
 import ../show { Line }
-import ../threads
 import ../timing
 
 pub view Caption() {
@@ -31,8 +30,7 @@ view Spoken(line: Line) {
   <p class="slug">
     <b class="speaker">{line.speech.speaker.called}</b>
     if not line.direction.is_empty() { <i class="direction">{line.direction}</i> }
-    if threads.origin(broadcast.performance, broadcast.performance.lines.size - 1)
-        is some((link, thread)) {
+    if broadcast.origin is some((link, thread)) {
       <span class="origin tint-{thread.meaning.sign.name}">
         "{link.verb}: {thread.meaning.twist.title}"
       </span>
