@@ -1,14 +1,17 @@
 // Steps that the page tests share.
 import test_tabs { BrowserTab, becomes_true, css, open_tab }
+import ./cast { Role }
 import ./sound/clips { Clip }
 import ./sound/loudspeaker { Loudspeaker }
 
 // With this in place of Web Audio, a test needs no real browser, and can see what was played.
-pub data Silence {}
+pub data Silence { never_stops_reading: Bool = false }
 
 pub Silence is Loudspeaker {
   fn wake(self) {}
   fn play(self, _clip: Clip) {}
+  fn read_aloud(self, _role: Role, _words: Str) {}
+  fn is_reading(self) -> Bool { @never_stops_reading }
   fn hush(self) {}
   fn set_muted(self, _is_muted: Bool) {}
 }

@@ -1,5 +1,7 @@
-// Plays clips through the browser's Web Audio.
+// Plays clips through the browser's Web Audio, and reads lines through its speech synthesis.
 import browser
+import ../cast { Role }
+import ./voices
 import ./clips { Clip }
 import ./tape { Noise, sample_count, sample_rate }
 
@@ -7,6 +9,9 @@ pub port Loudspeaker {
   // A browser only allows sound to start in answer to a click or a key.
   wake()
   play(clip: Clip)
+
+  read_aloud(role: Role, words: Str)
+  is_reading() -> Bool
 
   // Cuts off the actor or the organ, and leaves the crowd to finish.
   hush()
@@ -37,7 +42,20 @@ pub WebAudio is Loudspeaker {
     if clip is not :reaction(..) { loudspeaker.soloist = source }
   }
 
+  fn read_aloud(self, role: Role, words: Str) {
+    if not window.supports("speechSynthesis") { return }
+    utterance = SpeechSynthesisUtterance(words)
+    utterance.lang = "en-GB"
+    utterance.pitch = voices.speaking_pitch(role) / 160.0
+    window.speech_synthesis.speak(utterance)
+  }
+
+  fn is_reading(self) -> Bool {
+    window.supports("speechSynthesis") and window.speech_synthesis.speaking
+  }
+
   fn hush(self) {
+    if window.supports("speechSynthesis") { window.speech_synthesis.cancel() }
     if loudspeaker.soloist.take() is some(source) { source.stop() }
   }
 

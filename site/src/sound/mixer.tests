@@ -1,5 +1,5 @@
-import test_tabs { open_tab, wait }
-import ../studio { Silence, light, on_air }
+import test_tabs { BrowserTab, css, open_tab, wait }
+import ../studio { Silence, light, on_air, words }
 
 with test_tabs, Loudspeaker = Silence {}
 
@@ -42,7 +42,7 @@ test "an actor speaks their line plainly, covers in the sign's manner, and stops
   light(tab, "Sigh")
   clips = Loudspeaker.play.calls.map(call => call.args.clip).filter(clip => clip is :speech(..))
   expect clips.size == 2 and clips[0] == :speech(:edith, "We’re out of milk again.", none)
-  expect clips[1] is :speech(:edith, words, :sigh) and words.starts_with("He used to leave")
+  expect clips[1] is :speech(:edith, cover, :sigh) and cover.starts_with("He used to leave")
   hushes = Loudspeaker.hush.calls.size
   tab.click("Next")
   expect Loudspeaker.hush.calls.size == hushes + 1
@@ -61,4 +61,35 @@ test "the organ opens each scene, and marks a gasp, its payoff and the credits" 
     :music(:opening(:parlour)),
     :music(:closing),
   ]
+}
+
+fn start_reading() -> BrowserTab {
+  tab = open_tab("/")
+  tab.click("Read aloud")
+  tab.click("Go on air")
+  tab.click("Next")
+  tab
+}
+
+fn own_voice_count() -> Int {
+  Loudspeaker.play.calls.count(call => call.args.clip is :speech(..))
+}
+
+test "a line that's read aloud is waited for, but not for ever"
+    with Loudspeaker = Silence { never_stops_reading: true } {
+  tab = start_reading()
+
+  // The line takes 1.3 seconds in Edith's own voice.
+  wait(2s)
+  expect Loudspeaker.read_aloud.calls.map(call => call.args.role) == [:edith]
+  expect tab.count(css(".talking")) == 1 and own_voice_count() == 0
+  wait(2s)
+  expect tab.count(css(".talking")) == 0 and words(tab) == "We’re out of milk again."
+}
+
+test "a browser that can't read aloud says so, and the actors use their own voices" {
+  tab = start_reading()
+  wait(1s)
+  expect tab.has_text(css(".toast"), "no voice to read with") and own_voice_count() == 1
+  expect tab.attribute("Read aloud", "aria-pressed") == "false"
 }

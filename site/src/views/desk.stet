@@ -48,6 +48,10 @@ view PaceControls() {
 }
 
 view SoundControls() {
+  <button class="ghost small" aria-pressed={mixer.reads_aloud} on.click={mixer.toggle_reading()}>
+    <Icon name={icons.speech}/>
+    "Read aloud"
+  </button>
   <button
     class="ghost small"
     aria-pressed={mixer.is_muted}
