@@ -43,6 +43,14 @@ pub data Cue {
 
 // The line as it's spoken, given the sign that its topic got earlier in the play.
 pub fn Cue.spoken(self, earlier: Sign?) -> Speech {
+  claim result.speaker == @speech.speaker and result.listener == @speech.listener
+  claim result.words
+    == (if @part is :callback(by_sign) and earlier is some(lit) {
+      by_sign.get(lit)
+    } else {
+      @speech.words
+    })
+
   :callback(wordings) = @part else return @speech
   sign = earlier else return @speech
   Speech { ..@speech, words: wordings.get(sign) }

@@ -48,6 +48,11 @@ pub type Show {
   claim 0 <= @place < @script.size
   // The show never overruns its slot.
   claim @place < @lines.size <= @place + 1 + ad_lib_limit
+  // An ad-lib answers an earlier line that has a meaning, and no thread is paid off twice.
+  claim every at, line in @lines {
+    if line.answers is some(thread) { 0 <= thread < at }
+  }
+  claim every thread, line in @lines { @beats_played(thread) <= line.beat_count() }
   // The credits never cut the script short.
   claim if @is_over { @place == @script.size - 1 }
   // Only the clock can stop the actors from paying everything off.
@@ -83,7 +88,11 @@ pub fn Show.next_beat(self, thread: Int) -> Beat? {
   (try @lines.get(thread)).beat(@beats_played(thread))
 }
 
-pub fn Show.is_open(self, thread: Int) -> Bool { @next_beat(thread) is not none }
+pub fn Show.is_open(self, thread: Int) -> Bool {
+  claim result == (@lines.get(thread) is some(line) and @beats_played(thread) < line.beat_count())
+
+  @next_beat(thread) is not none
+}
 
 pub type Obstacle = too_soon(Scene) | off_stage(Role) | no_time
 
@@ -139,7 +148,10 @@ pub fn Show.light(edit self, sign: Sign) -> Bool {
   spec last = old @lines.size - 1
   claim result == (not old @is_over and (old @lines)[last].meaning is none)
   claim if not result { identical(self, old self) }
-  claim if result { @lines[last].sign() == sign }
+  claim if result { @lines[last].sign() == sign and @is_open(last) }
+  claim if result and @lines[last].answers is none and @cue().part is :fresh(twists) {
+    @lines[last].meaning?.twist == twists.get(sign)
+  }
 
   // Once a topic means something, no later sign changes that.
   claim every line in old @lines {
@@ -176,6 +188,7 @@ pub fn Show.advance(edit self) {
   claim every i in 0..before.lines.size { identical(@lines[i], before.lines[i]) }
   claim every line in before.lines { @sign_for(line.topic) == before.sign_for(line.topic) }
   claim if before.is_over { identical(self, before) }
+  claim @is_over or @last_line().meaning is none
 
   // A thread that can be played comes before the script, and the oldest comes first.
   claim if not before.is_over and before.next_thread() is some(thread) {
