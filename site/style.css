@@ -38,3 +38,7 @@ body { color: var(--cream); background: var(--house) }
   .studio { display: block; height: auto }
   .floor { grid-template-rows: min(64vw, 45dvh) }
 }
+
+@media (prefers-reduced-motion: reduce) {
+  .stage *, .audience *, .roll, .open li { animation: none !important; transition: none !important }
+}

@@ -22,6 +22,7 @@ test "nothing happens until the show goes on air, and then it runs by itself" {
 test "a gasp after the milk makes it a clue" {
   tab = on_air()
   wait_for_pause(tab)
+  expect tab.is_visible("Light a sign now, or let it pass.")
   tab.click("Gasp")
   expect tab.is_visible("Gasps. So that was a clue…") and tab.texts(css(".lit .lamp")) == ["Gasp"]
   wait(3s)
@@ -48,6 +49,7 @@ test "a sign that's pressed during a line waits, and can be changed or taken bac
   tab.click("Boo")
   tab.click("Sigh")
   expect tab.texts(css(".armed .lamp")) == ["Sigh"] and tab.count(css(".sign.lit")) == 0
+  expect tab.is_visible("Sigh will light after this line. Press it again to take it back.")
   wait(2s)
   expect tab.texts(css(".lit .lamp")) == ["Sigh"]
 
@@ -71,6 +73,7 @@ test "a hold waits after each line for as long as you like" {
   tab.press("h")
   wait(5m)
   expect words(tab) == milk and tab.is_visible("Holding")
+  expect tab.is_visible("Holding. Light a sign, or press Next.")
   tab.click("Applaud")
   wait(5m)
   expect cover(tab).starts_with("Yes! They said one family")

@@ -35,6 +35,7 @@ pub WebAudio is Loudspeaker {
 
   fn play(self, clip: Clip) {
     wiring = loudspeaker.wired else return
+    if wiring.context.state != :running { resume(wiring.context) }
     recorded = clips.render(clip)
     source = AudioBufferSourceNode(wiring.context, buffer: buffer_of(recorded.left, recorded.right))
     source.connect(wiring.input)
@@ -67,6 +68,13 @@ pub WebAudio is Loudspeaker {
       0.02,
     )
   }
+}
+
+// A phone suspends a page's sound for a call, or when it's locked.
+action resume(context: AudioContext) {
+  overlap if running
+
+  await context.resume() catch _ { return }
 }
 
 fn wire_up() -> Wiring {

@@ -36,7 +36,7 @@ button { justify-self: center; margin-top: 0.6rem; padding-inline: 2rem; font: 7
 .origin { color: var(--tint) }
 .earlier { font-size: 0.95rem; color: var(--dim) }
 .cover { color: var(--tint) }
-.reaction { color: var(--tint); font-size: 1.05rem; font-style: italic }
+.reaction, .prompt { min-height: 1.25em; color: var(--tint, var(--dim)); font-size: 1.05rem; font-style: italic }
 
 .unsaid { animation: say 0.14s both }
 
@@ -44,5 +44,5 @@ button { justify-self: center; margin-top: 0.6rem; padding-inline: 2rem; font: 7
 
 @media (max-width: 56rem) {
   .caption { height: 10.5rem; padding: 0 0.75rem; font-size: 1.15rem }
-  .slug, .earlier, .reaction { font-size: 0.85rem }
+  .slug, .earlier, .reaction, .prompt { font-size: 0.85rem }
 }

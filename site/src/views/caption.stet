@@ -49,7 +49,23 @@ view Spoken(line: Line) {
         "{meaning.sign.reaction}. So that was {meaning.sign.meaning}…"
       </p>
     }
+  } else {
+    <Prompt/>
   }
+}
+
+// There's always room for this, so that the words don't jump when it has something to say.
+view Prompt() {
+  <p class="prompt">
+    if broadcast.takes_sign and broadcast.armed is some(sign) {
+      "{sign.label} will light after this line. Press it again to take it back."
+    } else if broadcast.is_waiting_for_sign and broadcast.is_holding {
+      "Holding. Light a sign, or press Next."
+    } else if broadcast.is_waiting_for_sign
+        and broadcast.performance.lines.all(line => line.meaning is none) {
+      "Light a sign now, or let it pass."
+    }
+  </p>
 }
 
 // Each word fades in as it's said, so that a punch line isn't read early.
