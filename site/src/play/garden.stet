@@ -51,7 +51,7 @@ const shed = Cue {
   topic: "the shed",
   speech: say("Walter to Desmond: I’d show you the shed, but it’s in rather a state."),
   part: :callback(BySign {
-    laugh: "I’d show you the shed, only there isn’t one. That’s next door’s. Look as if it’s ours.",
+    laugh: "I’d show you the shed, only we haven’t got one. No, not that. Don’t look at that.",
     gasp: "Keep well back from the shed. If it starts counting, lie flat.",
     applaud: "That’s the shed. I reached it at ten past nine, and planted a flag. One doesn’t like to boast.",
     sigh: "That’s my shed. You could come in some time, if you liked. No. No, you’ll be busy.",
@@ -149,7 +149,7 @@ const visit = Cue {
     gasp: "I’ve aired the spare bed until Thursday, Vera. There was a man under it, taking notes.",
     applaud: "I’ve told the neighbours that you go on Thursday, Vera. Mrs. Pike has started the bunting.",
     sigh: "I’ve taken down the calendar in the spare room, Vera, so you needn’t look at Thursday.",
-    boo: "You have our bed until Thursday, Vera, as you ordered. We shall manage in the coal hole.",
+    boo: "After what you threatened for Thursday, Vera, I’ve aired your bed. In the pond.",
   }),
 }
 
