@@ -12,6 +12,9 @@
   --ink: #2b2420;
   --dim: #b0a695;
   --brass: #e8b64c;
+
+  /* The stage grows with the window, so the words grow to match. */
+  font-size: max(100%, min(1.1vw, 1.95vh));
 }
 
 body { color: var(--cream); background: var(--house) }

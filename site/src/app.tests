@@ -100,3 +100,24 @@ test "a sign can't be lit for a line that's still behind a scene's card" {
   wait_for_pause(tab)
   expect words(tab) == milk and tab.count(css(".sign.lit")) == 0
 }
+
+test "every screen fits a phone, and the signs are in view with the stage" {
+  tab = open_tab("/")
+  tab.resize(360, 740)
+  expect not tab.overflows_horizontally(css("html"))
+  tab.click("Go on air")
+  tab.click("Next")
+  light(tab, "Applaud")
+  signs = tab.bounding_box(css(".bank"))
+  expect not tab.overflows_horizontally(css("html")) and signs.y + signs.height < 740.0
+  tab.visit("/?signs=g------------------------")
+  expect tab.is_visible("The End") and not tab.overflows_horizontally(css("html"))
+  tab.scroll_by(css(".review"), 0.0, 300.0)
+  tab.click("Watch the rerun")
+  expect becomes_true(2s, () => tab.bounding_box(css("#desk")).y >= 0.0)
+}
+
+test "no run of clicks and keys breaks the page" {
+  set_time_limit(120s)
+  open_tab(each("/", "/?signs=g------------------------")).run_random_steps(60)
+}

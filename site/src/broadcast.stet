@@ -66,6 +66,9 @@ fn begin() {
   @armed = none
   @is_holding = false
   begin_scene()
+
+  // On a phone, the button that was pressed may be well down the page.
+  Window.scroll_to("desk")
 }
 
 pub fn press(sign: Sign) {

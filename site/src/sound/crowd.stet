@@ -4,7 +4,7 @@ import ./tape { Noise, Spot, Tape }
 import ./throat { Shape, Syllable, curve, throat_scale, utter }
 
 const crowd_size = 28
-pub const seconds = 2.9
+const seconds = 2.9
 
 // `delay` is how long this person takes to read the sign.
 data Person { seat: Int, pitch: F64, gain: F64, pan: F64, delay: F64 }

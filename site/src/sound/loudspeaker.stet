@@ -3,7 +3,7 @@ import browser
 import ../cast { Role }
 import ./voices
 import ./clips { Clip }
-import ./tape { Noise, sample_count, sample_rate }
+import ./tape { Noise, sample_rate }
 
 pub port Loudspeaker {
   // A browser only allows sound to start in answer to a click or a key.

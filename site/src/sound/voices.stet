@@ -51,7 +51,7 @@ pub fn speak(role: Role, line: Str, after: Sign?) -> Tape {
     lift = if timing.ends_sentence(word.text) { 1.0 } else { lift * 0.75 - 0.1 }
   }
 
-  reading.tape.set_peak(0.42)
+  reading.tape.set_peak(0.33)
   reading.tape
 }
 

@@ -6,7 +6,7 @@ svg { position: absolute; inset: 0; width: 100%; height: 100%; max-width: none }
 .stage::after, .wash { content: ""; position: absolute; inset: 0; pointer-events: none }
 .stage::after { background: radial-gradient(ellipse 62% 95% at 50% 62%, transparent 58%, #0d0c0fd9 108%) }
 .wash { mix-blend-mode: multiply; transition: background-color 0.6s }
-.wash.on { background-color: color-mix(in srgb, var(--tint) 42%, transparent) }
+.wash.on { background-color: color-mix(in srgb, var(--tint) 24%, transparent) }
 
 .title-card, .scene-card {
   position: absolute;

@@ -16,7 +16,7 @@ h2 { margin: 1.25rem 0 0.6rem }
 h2:first-child { margin-top: 0.25rem }
 
 .aside { margin: 0.9rem 0 0; font: italic 1rem/1.45 var(--serif); color: var(--dim) }
-kbd { font-style: normal }
+.aside :global(kbd) { font-style: normal }
 
 .steps { display: grid; gap: 0.9rem; margin: 0; padding-left: 1.3rem; font: 1.08rem/1.35 var(--serif) }
 .steps b, .steps li::marker { color: var(--brass) }
@@ -25,7 +25,8 @@ kbd { font-style: normal }
 .budget dt { letter-spacing: 0.08em }
 .budget dd { margin: 0; font: 700 2rem/1.15 var(--serif); font-variant-numeric: lining-nums }
 .overdrawn dd, .overrun { color: #ff7a59 }
-.overrun { margin: 0.25rem 0 0; font: italic 1rem var(--serif) }
+.cost { color: var(--dim) }
+.overrun, .cost { margin: 0.25rem 0 0; font: italic 1rem var(--serif) }
 
 .open, .paid { display: grid; gap: 0.45rem; margin: 0; padding: 0; list-style: none }
 .open li, .paid li { margin: 0 }

@@ -1,5 +1,6 @@
 // The story editor's board, with a card for each thread.
 import icons { Icon }
+import widgets/shortcuts { KeyCaps }
 import ../broadcast
 import ../threads { Thread }
 
@@ -26,8 +27,8 @@ view Instructions() {
     "Press a sign now to warm the crowd up. Then try a gasp at the very first line."
   </p>
   <p class="aside wide-only">
-    <kbd>"1"</kbd> " to " <kbd>"5"</kbd> " light the signs, " <kbd>"H"</kbd>
-    " holds after each line, and " <kbd>"N"</kbd> " skips ahead."
+    <KeyCaps keys="1"/> " to " <KeyCaps keys="5"/> " light the signs, "
+    <KeyCaps keys="h"/> " holds after each line, and " <KeyCaps keys="n"/> " skips ahead."
   </p>
 }
 
@@ -68,6 +69,8 @@ view Budget() {
   </dl>
   if @owed > @spare {
     <p class="overrun">"They can’t pay it all off now."</p>
+  } else {
+    <p class="cost">"Each sign costs them a line or two."</p>
   }
 }
 

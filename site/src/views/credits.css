@@ -4,7 +4,7 @@
   grid-template: 100% / minmax(0, 1fr) minmax(0, 1fr);
 }
 
-.credits { overflow-y: auto; outline: none; text-align: center; background: var(--black) }
+.credits { overflow-y: auto; text-align: center; background: var(--black) }
 .curtain-call { display: grid; height: min(40dvh, 58vw) }
 
 .review {
@@ -16,6 +16,7 @@
   color: var(--ink);
   background: #e9dfc8;
   box-shadow: 0 4px 14px #000a;
+  outline: none;
   rotate: -1deg;
 }
 
@@ -57,4 +58,5 @@ li i { text-align: left; color: var(--tint, var(--dim)) }
 @media (max-width: 56rem) {
   .ending { display: block }
   .roll { font-size: 1rem }
+  .unresolved li, .resolved li { grid-template-columns: 5fr 2fr }
 }

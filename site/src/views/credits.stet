@@ -8,7 +8,7 @@ import ./paper { Paper }
 
 pub view Ending() {
   <main class="ending">
-    <section class="credits" aria-label="Credits" tabindex="-1" autofocus>
+    <section class="credits" aria-label="Credits">
       <div class="curtain-call"><Stage/></div>
       <Review/>
       <div class="actions">
@@ -24,7 +24,7 @@ pub view Ending() {
 view Review() {
   live review = notices.review(broadcast.performance)
 
-  <figure class="review">
+  <figure class="review" tabindex="-1" autofocus>
     <figcaption>"The Evening Bugle"</figcaption>
     <h2>{@review.headline}</h2>
     <p class="stars" role="img" aria-label="{@review.stars} out of 5 stars">

@@ -4,7 +4,7 @@ import ../sound/mixer
 import ../broadcast
 
 pub view Desk() {
-  <header>
+  <header id="desk">
     <h1>
       <span class="tint-laugh">"Laugh, "</span>
       <span class="tint-gasp">"Gasp, "</span>
