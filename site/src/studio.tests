@@ -65,3 +65,14 @@ pub fn perform(tab: BrowserTab, keys: Str) {
     tab.press("n")
   }
 }
+
+// Lights a sign on every line that brings up something new, from the first to the wireless. That's
+// twelve threads of two lines and two of one, which is exactly what the slot has room for.
+pub fn fill_the_slot(tab: BrowserTab, sign: Str) {
+  while not words(tab).starts_with("I think I’ll put the wireless on") {
+    if tab.count(css(".scene-card, .origin")) == 0 { light(tab, sign) }
+    tab.click("Next")
+  }
+
+  light(tab, sign)
+}

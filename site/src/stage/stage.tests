@@ -1,4 +1,4 @@
-import test_tabs { css, wait }
+import test_tabs { BrowserTab, css, wait }
 import ../sound/loudspeaker { Loudspeaker }
 import ../studio { Silence, light, on_air, skip_to, words }
 
@@ -43,4 +43,17 @@ test "the audience does what the sign says, and then sits still" {
   expect tab.count(css(".audience.doing-applaud")) == 1
   wait(3s)
   expect tab.count(css(".audience.doing-nothing")) == 1
+}
+
+fn is_in_wings(tab: BrowserTab, name: Str) -> Bool {
+  style = tab.attribute(css(".actor-{name}"), "style") else panic("an actor has a place")
+  style.contains("-340px") or style.contains("1060px")
+}
+
+test "the actors come and go as the directions say" {
+  tab = on_air()
+  expect is_in_wings(tab, "vera") and not is_in_wings(tab, "walter")
+  skip_to(tab, "I shall only be staying")
+  expect tab.texts(css(".direction")) == ["Walter goes out. Aunt Vera arrives with a suitcase."]
+  expect is_in_wings(tab, "walter") and not is_in_wings(tab, "vera")
 }

@@ -1,6 +1,6 @@
 import test_tabs { BrowserTab, css }
 import ../sound/loudspeaker { Loudspeaker }
-import ../studio { Silence, light, on_air, skip_to }
+import ../studio { Silence, fill_the_slot, light, on_air, skip_to }
 
 with test_tabs, Loudspeaker = Silence {}
 
@@ -64,4 +64,15 @@ test "the board says when the actors can no longer catch up" {
 
   expect tab.is_visible("They can’t pay it all off now.")
   expect statuses(tab).all(text => text == "No time left in this scene")
+}
+
+test "a full slot gets no warning, and one more thread is out of time" {
+  tab = on_air()
+  fill_the_slot(tab, "Gasp")
+  expect budget(tab)[0] == budget(tab)[1] and tab.is_visible("Each sign costs them a line or two.")
+  expect not tab.is_visible("They can’t pay it all off now.")
+  skip_to(tab, "I ought to be going.")
+  light(tab, "Gasp")
+  expect budget(tab) == ["1", "0"] and tab.is_visible("They can’t pay it all off now.")
+  expect titles(tab) == ["One hat too many"] and statuses(tab) == ["Out of time"]
 }

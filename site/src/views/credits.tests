@@ -1,6 +1,6 @@
 import test_tabs { css, wait }
 import ../sound/loudspeaker { Loudspeaker }
-import ../studio { Silence, on_air, perform, words }
+import ../studio { Silence, fill_the_slot, light, on_air, perform, skip_to, words }
 
 with test_tabs, Loudspeaker = Silence {}
 
@@ -59,4 +59,27 @@ test "going on air again starts afresh" {
   tab.click("Next")
   expect words(tab) == "We’re out of milk again." and tab.is_visible("On air")
   expect tab.count(css(".open li, .paid li, .mark, .sign.lit")) == 0
+}
+
+test "a full slot gets five stars" {
+  tab = on_air()
+  fill_the_slot(tab, "Applaud")
+  perform(tab, "")
+  expect tab.texts(css(".review p")) == ["★★★★★", "14 threads paid off, and not one left hanging."]
+  expect tab.texts(css(".review h2")) == ["Family’s every move a triumph"]
+}
+
+test "one sign too many is listed as unresolved, and costs a star" {
+  tab = on_air()
+  fill_the_slot(tab, "Sigh")
+  skip_to(tab, "I ought to be going.")
+  light(tab, "Boo")
+  perform(tab, "")
+  expect tab.texts(css(".unresolved li")) == ["What’s in Desmond’s hat an outrage"]
+  expect tab.texts(css(".review h2")) == ["Not a dry hanky in the land"]
+  expect tab.texts(css(".review p")) == [
+    "★★★★☆",
+    "14 threads paid off, and 1 left hanging. The switchboard is jammed.",
+    "Five stars takes 12 payoffs and no loose ends.",
+  ]
 }
