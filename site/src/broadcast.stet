@@ -1,12 +1,12 @@
 // The live broadcast: the show, and how far the studio has got with its last line.
 import router
 import tab
-import ./threads
 import ./play/saturday
 import ./recording
 import ./show { Show }
 import ./signs { Sign }
 import ./sound/mixer
+import ./threads
 
 const card_time = 2200ms
 const sign_time = 2800ms

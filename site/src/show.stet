@@ -77,6 +77,12 @@ pub fn Show.ad_lib_count(self) -> Int { @lines.size - @place - 1 }
 
 // What a topic means is settled by the line that brought it up.
 pub fn Show.sign_for(self, topic: Str) -> Sign? {
+  claim every at, line in @lines {
+    if line.topic == topic and @lines[..at].all(earlier => earlier.topic != topic) {
+      result == line.meaning?.sign
+    }
+  }
+
   first = try @lines.find_where(line => line.topic == topic)
   @lines[first].sign()
 }

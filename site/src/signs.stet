@@ -12,6 +12,8 @@ pub table Sign | label: Str | meaning: Str  | reaction: Str {
 pub data BySign<T> { laugh: T, gasp: T, applaud: T, sigh: T, boo: T }
 
 pub fn BySign.get(self, sign: Sign) -> read T {
+  claim identical(result, [@laugh, @gasp, @applaud, @sigh, @boo][Int(sign)])
+
   match sign {
     :laugh => @laugh
     :gasp => @gasp
