@@ -110,7 +110,7 @@ test "every screen fits a phone, and the signs are in view with the stage" {
   light(tab, "Applaud")
   signs = tab.bounding_box(css(".bank"))
   expect not tab.overflows_horizontally(css("html")) and signs.y + signs.height < 740.0
-  tab.visit("/?signs=g------------------------")
+  tab.visit("/?signs=goooooooooooooooooooooooo")
   expect tab.is_visible("The End") and not tab.overflows_horizontally(css("html"))
   tab.scroll_by(css(".review"), 0.0, 300.0)
   tab.click("Watch the rerun")
@@ -119,5 +119,5 @@ test "every screen fits a phone, and the signs are in view with the stage" {
 
 test "no run of clicks and keys breaks the page" {
   set_time_limit(120s)
-  open_tab(each("/", "/?signs=g------------------------")).run_random_steps(60)
+  open_tab(each("/", "/?signs=goooooooooooooooooooooooo")).run_random_steps(60)
 }

@@ -5,7 +5,7 @@ import ./studio { Silence, cover, on_air, perform, words }
 with test_tabs, Loudspeaker = Silence {}
 
 // A gasp at the milk, and then 24 lines with no sign.
-const milk_link = "/?signs=g------------------------"
+const milk_link = "/?signs=goooooooooooooooooooooooo"
 
 test "a copied link shows a friend the same transcript, and so does a reload" {
   tab = on_air()
@@ -14,14 +14,14 @@ test "a copied link shows a friend the same transcript, and so does a reload" {
   tab.click("Copy link")
   link = tab.copied() else panic("nothing was copied")
   expect link.starts_with("http") and link.ends_with(tab.address())
-  expect tab.address().starts_with("/?signs=g-s-l--ab-")
+  expect tab.address().starts_with("/?signs=gosolooabo")
   expect open_tab(tab.address(), browser: "friend").texts(css(".paper p")) == transcript
   tab.reload()
   expect tab.texts(css(".paper p")) == transcript
 }
 
 test "a damaged link says so, and a new show can still go on" {
-  tab = open_tab("/?signs=g---")
+  tab = open_tab("/?signs=gooo")
   expect tab.has_text(css(".caption"), "That link to a show is damaged")
   tab.click("Go on air")
   tab.click("Next")

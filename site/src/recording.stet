@@ -3,7 +3,8 @@ import ./play/saturday
 import ./show { Show }
 import ./signs { Sign }
 
-const no_sign = '-'
+// Messaging apps tend to drop or rewrite punctuation at the end of a link, so this is a letter too.
+const no_sign = 'o'
 
 fn letter(sign: Sign?) -> u8 { sign.map(lit => lit.name[0]) else no_sign }
 

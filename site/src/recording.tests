@@ -9,8 +9,8 @@ test "any show can be played back from its recording" (signs: List<Sign?>) {
 }
 
 test "a code that's too short, too long or mistyped is refused" {
-  expect replay("-".repeat(23))?.lines.size == 23
-  expect replay(each("", "g", "-".repeat(22), "-".repeat(24), "x" + "-".repeat(22), "é")) is none
+  expect replay("o".repeat(23))?.lines.size == 23
+  expect replay(each("", "g", "o".repeat(22), "o".repeat(24), "x" + "o".repeat(22), "é")) is none
 }
 
 test "each sign has its own letter" { expect Sign.all.map(sign => letter(sign)) == "lgasb".bytes }
