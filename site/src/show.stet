@@ -20,8 +20,23 @@ pub data Line {
 // A line that the actors owe to a thread, and the first scene in which they may say it.
 pub data Beat { speech: Speech, earliest: Scene }
 
+// All that the actors owe to this line, in order.
+spec fn Line.owed(self) -> [Speech] {
+  twist = @meaning?.twist else return []
+  if twist.turn is some(turn) { [turn, twist.payoff] } else { [twist.payoff] }
+}
+
 // The beat that follows `played` others in this line's thread. A payoff waits for the next scene.
-fn Line.beat(self, played: Int) -> Beat? {
+fn Line.beat(self, played: Size) -> Beat? {
+  // A thread's lines are its own twist's: any turn, then the payoff, and then no more.
+  claim result?.speech == @owed().get(played)
+
+  // A turn can come at once, but a payoff waits for the scene after its sign, if there is one.
+  claim if result is some(beat) {
+    is_payoff = played == @owed().size - 1
+    beat.earliest.number == if is_payoff { min(@scene.number + 1, 3) } else { @scene.number }
+  }
+
   meaning = try @meaning
   if played >= @beat_count() { return none }
   if played == 0 and meaning.twist.turn is some(turn) {
@@ -32,6 +47,8 @@ fn Line.beat(self, played: Int) -> Beat? {
 }
 
 pub fn Line.beat_count(self) -> Int {
+  claim result == @owed().size
+
   meaning = @meaning else return 0
   if meaning.twist.turn is none { 1 } else { 2 }
 }
@@ -91,6 +108,8 @@ pub fn Show.beats_played(self, thread: Int) -> Int { @lines.count(line => line.a
 
 // This is none once the thread has been paid off, and for a line that never opened one.
 pub fn Show.next_beat(self, thread: Int) -> Beat? {
+  claim result == @lines.get(thread)?.beat(@lines.count(line => line.answers == thread))
+
   (try @lines.get(thread)).beat(@beats_played(thread))
 }
 
