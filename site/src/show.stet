@@ -55,6 +55,11 @@ pub fn Line.beat_count(self) -> Int {
 
 pub fn Line.sign(self) -> Sign? { @meaning?.sign }
 
+// Whether this is the script's line for that cue, whichever wording it has.
+spec fn Line.follows(self, cue: Cue) -> Bool {
+  @answers is none and @scene == cue.scene and @direction == cue.direction and @topic == cue.topic
+}
+
 // `place` is the position in the script of the last scripted line that was said.
 pub type Show {
   pub readonly script: Script,
@@ -79,6 +84,12 @@ pub type Show {
 
 // A show begins with its first line.
 pub fn Show.new(script: Script) -> Show {
+  claim result.script == script and result.place == 0 and not result.is_over
+  claim result.lines is [first]
+    and first.follows(script[0])
+    and first.speech == script[0].speech
+    and first.meaning is none
+
   Show { script, place: 0, lines: [scripted(script[0], none)], is_over: false }
 }
 
@@ -207,6 +218,7 @@ fn Show.meaning_for(self, sign: Sign) -> Meaning {
 // Says the next line, or rolls the credits if there's nothing left that can be said.
 pub fn Show.advance(edit self) {
   spec before = old self
+  claim never panics
 
   // What has been said, and what it meant, stays as it was.
   claim @lines.size == before.lines.size + (if @is_over { 0 } else { 1 })
@@ -215,18 +227,27 @@ pub fn Show.advance(edit self) {
   claim if before.is_over { identical(self, before) }
   claim @is_over or @last_line().meaning is none
 
-  // A thread that can be played comes before the script, and the oldest comes first.
+  // The credits roll just when the script is finished and no thread can be played.
+  claim @is_over
+    == (before.is_over or (before.next_thread() is none and before.place + 1 == before.script.size))
+
+  // A thread that can be played comes before the script, and the oldest comes first. The ad-lib is
+  // about that thread's topic, and is said in the scene that's on.
   claim if not before.is_over and before.next_thread() is some(thread) {
-    not @is_over
-      and @place == before.place
-      and @last_line().answers == thread
-      and @last_line().speech == before.next_beat(thread)?.speech
+    @place == before.place
+      and before.next_beat(thread) is some(beat)
+      and @last_line() == Line {
+        scene: before.cue().scene,
+        topic: before.lines[thread].topic,
+        speech: beat.speech,
+        answers: thread,
+      }
   }
 
   // Otherwise the script goes on, in the words that suit what its topic has come to mean.
   claim if before.next_thread() is none and before.place + 1 < before.script.size {
     @place == before.place + 1
-      and @last_line().answers is none
+      and @last_line().follows(@cue())
       and @last_line().speech == @cue().spoken(before.sign_for(@cue().topic))
   }
 

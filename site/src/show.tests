@@ -85,6 +85,14 @@ test "a sign on an ad-lib opens a thread of its own, and leaves its topic's mean
   expect show.lines.filter_map(line => line.answers) == [0, 0, 3]
 }
 
+test "a sign on an ad-lib is paid off with a line about that ad-lib's thread" {
+  // The milk's turn is the fourth line, and comes after the script's line about the clock.
+  show = played([:gasp, none, none, :laugh])
+  reply = show.lines.first_where(line => line.answers == 3) else panic("it was never paid off")
+  expect reply.topic == "milk" and reply.speech.words.contains("your bit about milk")
+  expect reply.speech.speaker == :june and reply.speech.listener == :edith
+}
+
 test "when time runs out, the credits roll with threads still open" {
   show = played(List<Sign?>.filled(99, :boo))
   expect show.lines.size == 5 + 26
@@ -93,9 +101,11 @@ test "when time runs out, the credits roll with threads still open" {
   expect show.open_threads() == [22, 23, 24, 25, 26, 27, 28, 29, 30]
 }
 
-test "no sign can be lit once the credits roll" {
+test "nothing can be lit or said once the credits roll" {
   var show = played([])
   expect not show.light(:applaud) and show.open_threads().is_empty()
+  show.advance()
+  expect show == played([])
 }
 
 test "a sign's first eight stock twists are all different" {
