@@ -75,11 +75,54 @@ pub type Show {
     if line.answers is some(thread) { 0 <= thread < at }
   }
   claim every thread, line in @lines { @beats_played(thread) <= line.beat_count() }
+  // Each ad-lib is the next line that its thread was owed. It keeps to that thread's topic, and
+  // doesn't come before its scene.
+  claim every at, line in @lines {
+    if line.answers is some(thread) {
+      line.topic == @lines[thread].topic
+        and @lines[thread].beat(@lines[..at].count(other => other.answers == thread)) is some(beat)
+        and line.speech == beat.speech
+        and line.scene.number >= beat.earliest.number
+    }
+  }
+  // Nobody ad-libs from the wings, or to someone who isn't there.
+  claim every at, line in @lines {
+    if line.answers is not none {
+      @script.get(@lines[..at].count(other => other.answers is none) - 1) is some(cue)
+        and line.scene == cue.scene
+        and cue.on_stage.has(line.speech.speaker)
+        and cue.on_stage.has(line.speech.listener)
+    }
+  }
+  // The other lines are the script's, and none of those is skipped or said twice. Each one's words
+  // suit the sign that its topic's first line has.
+  claim @lines.count(line => line.answers is none) == @place + 1
+  claim every at, line in @lines {
+    if line.answers is none {
+      earlier = @lines[..at]
+      @script.get(earlier.count(other => other.answers is none)) is some(cue)
+        and line.follows(cue)
+        and line.speech
+          == cue.spoken(earlier.first_where(other => other.topic == cue.topic)?.sign())
+    }
+  }
+  // There's time for 5 ad-libs by the end of scene one, 14 by the end of scene two, and 26 in all.
+  claim every at, line in @lines {
+    if line.answers is not none {
+      @lines[..at].count(other => other.answers is not none) < [5, 14, 26][line.scene.number - 1]
+    }
+  }
   // The credits never cut the script short.
   claim if @is_over { @place == @script.size - 1 }
   // Only the clock can stop the actors from paying everything off.
   claim if @is_over and @lines.size < @script.size + ad_lib_limit {
     every thread in 0..@lines.size { not @is_open(thread) }
+  }
+  // No method rewrites the script, unsays a line, or changes a meaning once it's been given.
+  claim every method {
+    @script == old @script and @lines.size >= old @lines.size and every at, line in old @lines {
+      @lines[at] == Line { ..line, meaning: line.meaning else @lines[at].meaning }
+    }
   }
 
 // A show begins with its first line.
@@ -110,6 +153,8 @@ pub fn Show.sign_for(self, topic: Str) -> Sign? {
       result == line.meaning?.sign
     }
   }
+
+  claim if @lines.all(line => line.topic != topic) { result is none }
 
   first = try @lines.find_where(line => line.topic == topic)
   @lines[first].sign()
