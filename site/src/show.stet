@@ -144,7 +144,11 @@ pub fn Show.cue(self) -> read Cue { @script[@place] }
 
 pub fn Show.last_line(self) -> read Line { @lines[@lines.size - 1] }
 
-pub fn Show.ad_lib_count(self) -> Int { @lines.size - @place - 1 }
+pub fn Show.ad_lib_count(self) -> Int {
+  claim result == @lines.count(line => line.answers is not none)
+
+  @lines.size - @place - 1
+}
 
 // What a topic means is settled by the line that brought it up.
 pub fn Show.sign_for(self, topic: Str) -> Sign? {
@@ -182,7 +186,16 @@ pub fn Show.obstacle(self, beat: Beat) -> Obstacle? {
     == (@cue().scene.number >= beat.earliest.number
       and @cue().on_stage.has(beat.speech.speaker)
       and @cue().on_stage.has(beat.speech.listener)
-      and @ad_lib_count() < @cue().scene.allowance)
+      and @ad_lib_count() < [5, 14, 26][@cue().scene.number - 1])
+
+  // The reason that's given is a true one.
+  claim match result {
+    none => true
+    :no_time => @ad_lib_count() >= @cue().scene.allowance
+    :too_soon(scene) => scene == beat.earliest and @cue().scene.number < scene.number
+    :off_stage(role) => (role == beat.speech.speaker or role == beat.speech.listener)
+      and not @cue().on_stage.has(role)
+  }
 
   cue = @cue()
   if @ad_lib_count() >= cue.scene.allowance { return :no_time }
@@ -193,6 +206,8 @@ pub fn Show.obstacle(self, beat: Beat) -> Obstacle? {
 }
 
 pub fn Show.can_play(self, thread: Int) -> Bool {
+  claim result == (@next_beat(thread) is some(next) and @obstacle(next) is none)
+
   @next_beat(thread) is some(beat) and @obstacle(beat) is none
 }
 
@@ -230,8 +245,25 @@ pub fn Show.light(edit self, sign: Sign) -> Bool {
   claim result == (not old @is_over and (old @lines)[last].meaning is none)
   claim if not result { identical(self, old self) }
   claim if result { @lines[last].sign() == sign and @is_open(last) }
-  claim if result and @lines[last].answers is none and @cue().part is :fresh(twists) {
-    @lines[last].meaning?.twist == twists.get(sign)
+  claim never panics
+
+  // A scripted line that brings up a topic gets the twist that was written for its sign. Any other
+  // line gets that sign's next stock twist, about its own topic and between its own two actors.
+  claim if result {
+    lit = @lines[last]
+    if lit.answers is none and @cue().part is :fresh(twists) {
+      lit.meaning == Meaning { sign, twist: twists.get(sign), is_stock: false }
+    } else {
+      used = (old @lines).count(line => line.sign() == sign and line.meaning?.is_stock == true)
+      lit.meaning
+        == Meaning { sign, twist: stock.twist(sign, lit.speech, lit.topic, used), is_stock: true }
+    }
+  }
+
+  // A sign on a line whose topic has come up before, such as an ad-lib or a callback, leaves every
+  // topic's meaning alone. One that was let pass still means nothing.
+  claim if (old @lines)[..last].any(line => line.topic == @lines[last].topic) {
+    every line in @lines { @sign_for(line.topic) == old @sign_for(line.topic) }
   }
 
   // Once a topic means something, no later sign changes that.

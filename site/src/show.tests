@@ -93,6 +93,11 @@ test "a sign on an ad-lib is paid off with a line about that ad-lib's thread" {
   expect reply.speech.speaker == :june and reply.speech.listener == :edith
 }
 
+test "a sign on a callback doesn't give a meaning to a topic that was let pass" {
+  show = played([none, none, none, :boo])
+  expect show.lines[3].meaning?.twist.title == "Edith isn’t sorry" and show.sign_for("milk") is none
+}
+
 test "when time runs out, the credits roll with threads still open" {
   show = played(List<Sign?>.filled(99, :boo))
   expect show.lines.size == 5 + 26

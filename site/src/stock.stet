@@ -10,6 +10,10 @@ fn routine(title: Str, cover: Str, reply: Str) -> Routine { Routine { title, cov
 
 // `used` is how many stock twists this sign has had, so that none comes round again too soon.
 pub fn twist(sign: Sign, speech: Speech, topic: Str, used: Size) -> Twist {
+  // It costs just one line, which the listener says back to the speaker.
+  claim result.turn is none
+  claim result.payoff.speaker == speech.listener and result.payoff.listener == speech.speaker
+
   name = speech.speaker.called
   routines = match sign {
     :laugh => jokes(name, topic)
