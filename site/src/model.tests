@@ -1,23 +1,33 @@
 // Compares whole performances of the real play with a plain model, which keeps a queue of what's
-// owed where the rules count back through the lines.
+// owed where the rules count back through the lines. It's given only the signs.
 import random
 import ./cast { Role }
 import ./play/saturday
 import ./script { Cue, Speech, Twist }
-import ./show { Show }
-import ./signs { Sign }
+import ./show { Line, Meaning, Show }
+import ./signs { BySign, Sign }
+import ./stock
 import ./threads
 
 data Owed { speech: Speech, from_scene: Int }
-data Debt { title: Text, owed: List<Owed> }
+data Debt { opened_at: Int, title: Text, topic: Text, owed: List<Owed> }
 
-data Model { said: List<Text> = [], debts: List<Debt> = [], meanings: Map<Text, Sign> = Map() }
+data Model {
+  signs: List<Sign?>,
+  said: List<Line> = [],
+  debts: List<Debt> = [],
+  meanings: Map<Text, Sign> = Map(),
+  stock_used: Map<Sign, Int> = Map(),
+}
 
-fn Model.owe(edit self, twist: Twist, scene: Int) {
+fn Model.owe(edit self, line: Line, twist: Twist) {
   var owed = List<Owed>()
-  if twist.turn is some(turn) { owed.push(Owed { speech: turn, from_scene: scene }) }
-  owed.push(Owed { speech: twist.payoff, from_scene: min(scene + 1, 3) })
-  @debts.push(Debt { title: twist.title, owed })
+  if twist.turn is some(turn) {
+    owed.push(Owed { speech: turn, from_scene: line.scene.number })
+  }
+
+  owed.push(Owed { speech: twist.payoff, from_scene: min(line.scene.number + 1, 3) })
+  @debts.push(Debt { opened_at: @said.size, title: twist.title, topic: line.topic, owed })
 }
 
 fn is_playable(owed: Owed, cue: Cue) -> Bool {
@@ -25,31 +35,53 @@ fn is_playable(owed: Owed, cue: Cue) -> Bool {
   owed.from_scene <= cue.scene.number and needed.all(role => cue.on_stage.has(role))
 }
 
-// The model takes each line's sign and twist from the real show, and works out all the rest.
-fn Model.hear(edit self, words: Str, scene: Int, real: Show) -> Sign? {
-  @said.push(words)
-  meaning = try real.lines.get(@said.size - 1)?.meaning
-  @owe(meaning.twist, scene)
-  meaning.sign
+// `written` has the script's twists for the line, if it brings up a topic.
+fn Model.say(edit self, line: Line, written: BySign<Twist>? = none) {
+  sign = @signs[@said.size] else {
+    @said.push(line)
+    return
+  }
+
+  meaning = if written is some(twists) {
+    @meanings[line.topic] = sign
+    Meaning { sign, twist: twists.get(sign), is_stock: false }
+  } else {
+    used = @stock_used.get(sign) else 0
+    @stock_used[sign] = used + 1
+    Meaning { sign, twist: stock.twist(sign, line.speech, line.topic, used), is_stock: true }
+  }
+
+  @owe(line, meaning.twist)
+  @said.push(Line { ..line, meaning })
 }
 
-fn modeled(real: Show) -> Model {
-  var model = Model {}, ad_libs = 0
+fn Model.say_cue(edit self, cue: Cue) {
+  var line = Line {
+    scene: cue.scene,
+    direction: cue.direction,
+    topic: cue.topic,
+    speech: cue.speech,
+  }
+
+  match cue.part {
+    :fresh(twists) => @say(line, written: twists)
+    :callback(wordings) => {
+      if @meanings.get(cue.topic) is some(sign) { line.speech.words = wordings.get(sign) }
+      @say(line)
+    }
+  }
+}
+
+fn modeled(signs: [Sign?]) -> Model {
+  var model = Model { signs }, ad_libs = 0
   for cue in saturday.cues {
-    words = match (cue.part, model.meanings.get(cue.topic)) {
-      (:callback(wordings), some(sign)) => Text(wordings.get(sign))
-      else => Text(cue.speech.words)
-    }
-
-    if model.hear(words, cue.scene.number, real) is some(sign) and cue.part is :fresh(_) {
-      model.meanings[cue.topic] = sign
-    }
-
+    model.say_cue(cue)
     while ad_libs < [5, 14, 26][cue.scene.number - 1] {
       oldest = model.debts.find_where(debt => is_playable(debt.owed[0], cue)) else break
-      owed = model.debts[oldest].owed.remove(0)
+      speech = model.debts[oldest].owed.remove(0).speech
+      Debt { opened_at, topic, .. } = copy model.debts[oldest]
       model.debts.retain(debt => not debt.owed.is_empty())
-      _ = model.hear(owed.speech.words, cue.scene.number, real)
+      model.say(Line { scene: cue.scene, topic, speech, answers: opened_at })
       ad_libs += 1
     }
   }
@@ -57,11 +89,20 @@ fn modeled(real: Show) -> Model {
   model
 }
 
-// Each line gets a sign with a chance of `eagerness` in 255.
-fn performed(seed: u32, eagerness: u8) -> Show {
-  var performance = Show(saturday.cues), dice = random.new(seed)
+// Each line of the longest show gets a sign with a chance of `eagerness` in 255.
+fn drawn_signs(seed: u32, eagerness: u8) -> List<Sign?> {
+  var dice = random.new(seed)
+  List<Sign?>.filled_by(23 + 26, _ => if dice.below(255) < eagerness {
+    Sign.all[dice.below(5)]
+  } else {
+    none
+  })
+}
+
+fn performed(signs: [Sign?]) -> Show {
+  var performance = Show(saturday.cues)
   while not performance.is_over {
-    if dice.below(255) < eagerness { expect performance.light(Sign.all[dice.below(5)]) }
+    if signs[performance.lines.size - 1] is some(sign) { expect performance.light(sign) }
     performance.advance()
   }
 
@@ -72,9 +113,9 @@ test "the actors say what the model says, and leave the same loose ends" (
   seed: u32,
   eagerness: u8,
 ) {
-  real = performed(seed, eagerness)
-  model = modeled(real)
-  expect real.lines.map(line => line.speech.words) == model.said
+  signs = drawn_signs(seed, eagerness)
+  (real, model) = (performed(signs), modeled(signs))
+  expect real.lines == model.said
   expect threads.unresolved(real).map(thread => thread.meaning.twist.title)
     == model.debts.map(debt => debt.title)
   expect threads.lines_owed(real) == model.debts.sum(debt => debt.owed.size)
