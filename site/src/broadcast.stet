@@ -34,6 +34,20 @@ pub var is_holding = false
 // Before the show, a sign can be tried out on the crowd.
 var warming_up: Sign? = none
 
+// A rerun says what its original said, and every line that's finished meant the same.
+tested claim if @original is some(original) {
+  finished = @performance.lines.size - 1
+  @performance.lines[..finished] == original.lines[..finished]
+}
+
+// The credits are up just when the show is over, and the actors only react to a line with a
+// meaning.
+tested claim (@phase == :credits) == @performance.is_over
+
+tested claim if @phase != :credits {
+  (@phase is :reaction | :cover | :settling) == (@performance.last_line().meaning is not none)
+}
+
 pub live line = @performance.last_line()
 pub live origin = threads.origin(@performance, @performance.lines.size - 1)
 pub live is_on_air = @phase is not (:titles | :credits)

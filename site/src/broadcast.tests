@@ -1,4 +1,7 @@
+import random
 import test_tabs { becomes_true, css, open_tab, wait }
+import ./recording
+import ./rehearsal { drawn_signs, performed }
 import ./sound/loudspeaker { Loudspeaker }
 import ./studio { Silence, cover, on_air, perform, words }
 
@@ -38,6 +41,40 @@ test "a rerun lights the same signs by itself, and ignores the viewer's" {
   expect becomes_true(10s, () => cover(tab).starts_with("That’s nine pints"))
   perform(tab, "111111")
   expect tab.texts(css(".paper p")) == transcript and tab.address() == milk_link
+}
+
+test "a rerun that's left alone lights every sign, on ad-libs and callbacks too" {
+  set_time_limit(120s)
+
+  // Every line has a sign, and it's never the same as the one before.
+  link = "/?signs={"lgasb".repeat(10).first_bytes(49)}"
+  tab = open_tab(link)
+  transcript = tab.texts(css(".paper p"))
+  expect tab.count(css(".paper .covered")) == 49 and tab.count(css(".paper small")) == 26
+  tab.click("Watch the rerun")
+  expect tab.count(css(".credits")) == 0
+  wait(20m)
+  expect tab.texts(css(".paper p")) == transcript and tab.address() == link
+}
+
+test "a rerun is the show that was shared, whatever its viewer does" {
+  set_time_limit(120s)
+  (seed, eagerness) = each((u32(1), u8(40)), (2, 130), (3, 220))
+  link = "/?signs={recording.record(performed(drawn_signs(seed, eagerness)))}"
+  tab = open_tab(link)
+  transcript = tab.texts(css(".paper p"))
+  tab.click("Watch the rerun")
+  var dice = random.new(seed)
+  while tab.count(css(".credits")) == 0 {
+    match dice.below(6) {
+      0 => tab.press("h")
+      1 => tab.press("{1 + dice.below(5)}")
+      2 => wait(100ms * dice.below(60))
+      else => tab.press("n")
+    }
+  }
+
+  expect tab.texts(css(".paper p")) == transcript and tab.address() == link
 }
 
 test "leaving a rerun goes back to its credits, and the next show is the viewer's own" {

@@ -3,6 +3,7 @@
 import random
 import ./cast { Role }
 import ./play/saturday
+import ./rehearsal { drawn_signs, performed }
 import ./script { Cue, Speech, Twist }
 import ./show { Line, Meaning, Show }
 import ./signs { BySign, Sign }
@@ -87,26 +88,6 @@ fn modeled(signs: [Sign?]) -> Model {
   }
 
   model
-}
-
-// Each line of the longest show gets a sign with a chance of `eagerness` in 255.
-fn drawn_signs(seed: u32, eagerness: u8) -> List<Sign?> {
-  var dice = random.new(seed)
-  List<Sign?>.filled_by(23 + 26, _ => if dice.below(255) < eagerness {
-    Sign.all[dice.below(5)]
-  } else {
-    none
-  })
-}
-
-fn performed(signs: [Sign?]) -> Show {
-  var performance = Show(saturday.cues)
-  while not performance.is_over {
-    if signs[performance.lines.size - 1] is some(sign) { expect performance.light(sign) }
-    performance.advance()
-  }
-
-  performance
 }
 
 test "the actors say what the model says, and leave the same loose ends" (
