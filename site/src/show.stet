@@ -228,6 +228,7 @@ pub fn Show.next_thread(self) -> Int? {
 // Every thread that's still open, oldest first.
 pub fn Show.open_threads(self) -> List<Int> {
   claim every thread in 0..@lines.size { result.has(thread) == @is_open(thread) }
+  claim result == range_list(0, @lines.size).filter(thread => @is_open(thread))
   claim every thread in result { 0 <= thread < @lines.size }
   claim every i in 1..result.size { result[i - 1] < result[i] }
 

@@ -15,11 +15,22 @@ pub fn unresolved(show: Show) -> List<Thread> {
   }
 
   claim every thread in result { show.lines.get(thread.line)?.meaning == thread.meaning }
+  claim every i in 1..result.size { result[i - 1].line < result[i].line }
+  claim never panics
 
   show.open_threads().map(line => thread_at(show, line) else panic("an open thread has a meaning"))
 }
 
+// These are the threads that have had all their lines, oldest first.
 pub fn paid_off(show: Show) -> List<Thread> {
+  claim every at, line in show.lines {
+    (line.meaning is not none and show.beats_played(at) == line.beat_count())
+      == any thread in result { thread.line == at }
+  }
+
+  claim every thread in result { show.lines.get(thread.line)?.meaning == thread.meaning }
+  claim every i in 1..result.size { result[i - 1].line < result[i].line }
+
   var found = List<Thread>()
   for line in 0..show.lines.size {
     if not show.is_open(line) and thread_at(show, line) is some(thread) { found.push(thread) }
@@ -28,11 +39,27 @@ pub fn paid_off(show: Show) -> List<Thread> {
   found
 }
 
+// No sign goes missing from the credits, and none is listed as both paid off and unresolved.
+pub proof fn every_sign_is_credited(show: Show) {
+  claim every at, line in show.lines {
+    is_loose = any thread in unresolved(show) { thread.line == at }
+    is_paid = any thread in paid_off(show) { thread.line == at }
+    if line.meaning is none { not is_loose and not is_paid } else { is_loose != is_paid }
+  }
+}
+
 pub fn lines_owed(show: Show) -> Int {
+  claim result
+    == range_list(0, show.lines.size).sum(at => show.lines[at].beat_count() - show.beats_played(at))
+
   show.open_threads().sum(line => show.lines[line].beat_count() - show.beats_played(line))
 }
 
-pub fn lines_to_spare(show: Show) -> Int { ad_lib_limit - show.ad_lib_count() }
+pub fn lines_to_spare(show: Show) -> Int {
+  claim 0 <= result == 26 - show.ad_lib_count()
+
+  ad_lib_limit - show.ad_lib_count()
+}
 
 // Says what an open thread is waiting for.
 pub fn status(show: Show, line: Int) -> Text {
@@ -53,6 +80,32 @@ pub table Link | verb: Str {
 
 // The earlier thread that a line owes its words to, if there is one.
 pub fn origin(show: Show, at: Int) -> (Link, Thread)? {
+  require 0 <= at < show.lines.size
+
+  claim if result is some((_, thread)) { show.lines.get(thread.line)?.meaning == thread.meaning }
+
+  // An ad-lib names its own thread, and is only called a payoff if that's what it is.
+  claim if show.lines[at].answers is some(opened) {
+    result is some((link, thread))
+      and thread.line == opened
+      and link != :recalls
+      and if link == :pays_off {
+        show.lines[at].speech == thread.meaning.twist.payoff
+      } else {
+        show.lines[at].speech == thread.meaning.twist.turn
+      }
+  }
+
+  // A scripted line recalls the first line on its topic, if that was given a meaning.
+  claim if show.lines[at].answers is none {
+    first = show.lines[..at].find_where(other => other.topic == show.lines[at].topic)
+    if first is some(opened) and show.lines[opened].meaning is not none {
+      result is some((:recalls, thread)) and thread.line == opened
+    } else {
+      result is none
+    }
+  }
+
   line = show.lines[at]
   if line.answers is some(opened) {
     played = show.lines[..at + 1].count(other => other.answers == opened)
