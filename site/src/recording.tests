@@ -1,3 +1,5 @@
+import ./rehearsal { drawn_signs, performed }
+
 test "any show can be played back from its recording" (signs: List<Sign?>) {
   var show = Show(saturday.cues)
   while not show.is_over {
@@ -6,6 +8,18 @@ test "any show can be played back from its recording" (signs: List<Sign?>) {
   }
 
   expect replay(record(show)) == show
+}
+
+// A generated list is seldom long enough to reach the later scenes, so these are drawn for each
+// line.
+test "a busy show's code plays it back, but not with a letter more or less" (
+  seed: u32,
+  eagerness: u8,
+) {
+  show = performed(drawn_signs(seed, eagerness))
+  code = record(show)
+  expect replay(code) == show
+  expect replay(code + "g") is none and replay(code.first_bytes(code.size - 1)) is none
 }
 
 test "a code that's too short, too long or mistyped is refused" {

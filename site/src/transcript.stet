@@ -8,8 +8,26 @@ import ./threads
 pub type Entry = heading(Scene) | direction(Text) | speech(Line) | reaction(Sign, cover: Text)
 
 pub fn entries(show: Show) -> List<Entry> {
+  // It has every line once, in order.
+  claim result.filter(entry => entry is :speech(_)) == show.lines.map(line => Entry.speech(line))
+
+  // A line with a meaning is followed by its own sign and cover, and there are no other reactions.
+  claim every at, entry in result {
+    if entry is :speech(line) and line.meaning is some(meaning) {
+      result.get(at + 1) == Entry.reaction(meaning.sign, meaning.twist.cover)
+    }
+  }
+
+  claim result.count(entry => entry is :reaction(..))
+    == show.lines.count(line => line.meaning is not none)
+
   var found = List<Entry>()
   for i, line in show.lines {
+    invariant found.filter(entry => entry is :speech(_))
+      == show.lines[..i].map(said => Entry.speech(said))
+    invariant found.count(entry => entry is :reaction(..))
+      == show.lines[..i].count(said => said.meaning is not none)
+
     if i == 0 or show.lines[i - 1].scene != line.scene { found.push(:heading(line.scene)) }
     if not line.direction.is_empty() { found.push(:direction(line.direction)) }
     found.push(:speech(line))
