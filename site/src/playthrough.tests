@@ -1,0 +1,108 @@
+// Works the signs through whole shows, and reads the page back after every line. The rules have
+// their own checks, so this asks whether the page shows, and the actors say, just what the rules
+// decided.
+import test_tabs { BrowserTab, css, open_tab }
+import ./cast { Role }
+import ./play/saturday
+import ./rehearsal { drawn_signs }
+import ./show { Line, Show }
+import ./signs { Sign }
+import ./sound/clips { Clip }
+import ./sound/loudspeaker { Loudspeaker }
+import ./studio { Silence, cover, light, words }
+import ./threads { Thread }
+
+with test_tabs, Loudspeaker = Silence {}
+
+fn last_heard() -> Clip? {
+  Loudspeaker.play.calls.map(call => call.args.clip).last_where(clip => clip is :speech(..))
+}
+
+fn titles(listed: [Thread]) -> List<Text> { listed.map(thread => thread.meaning.twist.title) }
+
+fn check_line(tab: BrowserTab, show: Show) {
+  line = show.last_line()
+  speech = line.speech
+  expect tab.texts(css(".speaker")) == [speech.speaker.called] and words(tab) == speech.words
+  expect tab.texts(css(".direction")).join("") == line.direction
+  expect tab.count(css(".actor-{speech.speaker.name}.talking, .set-{line.scene.name}")) == 2
+  expect last_heard() == :speech(speech.speaker, speech.words, none)
+  origin = threads.origin(show, show.lines.size - 1)
+  expect tab.texts(css(".origin")).join("")
+    == (origin.map(((link, thread)) => "{link.verb}: {thread.meaning.twist.title}") else "")
+}
+
+fn check_cover(tab: BrowserTab, line: Line) {
+  meaning = line.meaning else panic("the line was lit")
+  expect cover(tab) == meaning.twist.cover and tab.texts(css(".lit .lamp")) == [meaning.sign.label]
+  expect last_heard() == :speech(line.speech.speaker, meaning.twist.cover, meaning.sign)
+  expect tab.count(css(".actor-{line.speech.speaker.name} .mark-{meaning.sign.name}")) == 1
+}
+
+fn check_board(tab: BrowserTab, show: Show) {
+  open = threads.unresolved(show)
+  expect tab.texts(css(".open .title")) == titles(open)
+  expect tab.texts(css(".open .next .title"))
+    == titles(open.filter(thread => show.next_thread() == thread.line))
+  expect tab.texts(css(".paid li")) == titles(threads.paid_off(show))
+}
+
+// An actor has one mark for each sign that any of their lines has had.
+fn check_costumes(tab: BrowserTab, show: Show) {
+  marks = show.lines.filter_map(line => line.sign().map(sign => (line.speech.speaker, sign)))
+  expect tab.count(css(".mark")) == Set.of(marks).size
+}
+
+fn check_credits(tab: BrowserTab, show: Show) {
+  expect tab.texts(css(".unresolved b")) == titles(threads.unresolved(show))
+  expect tab.texts(css(".resolved b")) == titles(threads.paid_off(show))
+}
+
+fn check_transcript(tab: BrowserTab, show: Show) {
+  var shown = List<Text>(), typed = List<Text>()
+  for line in show.lines {
+    (name, said) = (line.speech.speaker.called, line.speech.words)
+    shown.push(if line.answers is none { "{name} {said}" } else { "{name} {said} ad lib" })
+    var paragraph = "{name.upper_ascii()}: {said}"
+    if line.meaning is some(meaning) {
+      shown.push("{meaning.sign.reaction} {meaning.twist.cover}")
+      paragraph.add(" [{meaning.sign.reaction.upper_ascii()}] {meaning.twist.cover}")
+    }
+
+    typed.push(paragraph)
+  }
+
+  expect tab.texts(css(".paper .speech, .paper .covered")) == shown
+  tab.click("Copy transcript")
+  copied = tab.copied() else panic("nothing was copied")
+  expect copied.lines().filter(row => is_spoken(row)).map(row => Text(row)) == typed
+}
+
+fn is_spoken(row: Str) -> Bool {
+  Role.all.any(role => row.starts_with("{role.called.upper_ascii()}: "))
+}
+
+test "the page follows the rules from the first line to the credits" {
+  set_time_limit(120s)
+  signs = each(drawn_signs(1, 60), drawn_signs(2, 150), drawn_signs(3, 255))
+  tab = open_tab("/")
+  tab.click("Go on air")
+  var show = Show(saturday.cues)
+  while not show.is_over {
+    if tab.count(css(".scene-card")) == 1 { tab.click("Next") }
+    check_line(tab, show)
+    if signs[show.lines.size - 1] is some(sign) {
+      light(tab, sign.label)
+      expect show.light(sign)
+      check_cover(tab, show.last_line())
+    }
+
+    check_board(tab, show)
+    check_costumes(tab, show)
+    tab.click("Next")
+    show.advance()
+  }
+
+  check_credits(tab, show)
+  check_transcript(tab, show)
+}
