@@ -1,5 +1,6 @@
 import test_tabs { becomes_true, css, open_tab, wait }
 import ./studio { Silence, cover, light, on_air, skip_to, wait_for_pause, words }
+import ./timing
 
 with test_tabs, Loudspeaker = Silence {}
 
@@ -42,6 +43,32 @@ test "a second sign changes nothing, for that line or the next" {
   expect tab.texts(css(".lit .lamp")) == ["Gasp"] and cover(tab).starts_with("That’s nine pints")
   wait_for_pause(tab)
   expect words(tab) == shed and tab.count(css(".sign.lit, .sign.armed")) == 0
+}
+
+test "the signs are out of use from the crowd's reaction until the next line" {
+  tab = on_air()
+  tab.press("h")
+  wait_for_pause(tab)
+  tab.press("2")
+
+  // The crowd is reacting, then Edith is covering, and then the show is held.
+  wait(each(1s, 3s, 1m))
+  expect tab.attribute("Boo", "aria-disabled") == "true"
+  tab.press("5")
+  expect tab.texts(css(".lit .lamp, .armed .lamp")) == ["Gasp"]
+  skip_to(tab, shed)
+  wait_for_pause(tab)
+  expect tab.texts(css(".open .kind")) == ["a clue"]
+    and tab.attribute("Boo", "aria-disabled") == "false"
+}
+
+test "there are 2.8 seconds to light a sign, and one that's too late goes to the next line" {
+  (delay, title) = each((2700ms, "The vanishing milk"), (2900ms, "What’s in the shed?"))
+  tab = on_air()
+  wait(timing.length(milk) + delay)
+  tab.press("2")
+  wait(10s)
+  expect tab.texts(css(".open .title")) == [title]
 }
 
 test "a sign that's pressed during a line waits, and can be changed or taken back" {

@@ -23,6 +23,16 @@ test "a copied link shows a friend the same transcript, and so does a reload" {
   expect tab.texts(css(".paper p")) == transcript
 }
 
+test "a reload before the credits starts over, even after following a link" {
+  tab = open_tab(milk_link)
+  tab.click("Put on a new show")
+  tab.click("Next")
+  studio.light(tab, "Boo")
+  tab.reload()
+  expect tab.is_visible("Go on air")
+    and tab.has_text(css(".caption"), "Nothing happens in this play")
+}
+
 test "a damaged link says so, and a new show can still go on" {
   tab = open_tab("/?signs=gooo")
   expect tab.has_text(css(".caption"), "That link to a show is damaged")

@@ -38,6 +38,19 @@ test "the board follows two threads from their signs to their payoffs" {
   expect budget(tab) == ["0", "22"] and tab.is_visible("All tied up, for now.")
 }
 
+test "a sign in the garden is paid off in scene three, and one in the parlour at once" {
+  tab = on_air()
+  skip_to(tab, "I’d show you the shed")
+  light(tab, "Laugh")
+  expect titles(tab) == ["Walter tries the halls"] and statuses(tab) == ["Waiting for scene 3"]
+  skip_to(tab, "I borrowed a drop of milk")
+  expect statuses(tab) == ["Waiting for Desmond"]
+  light(tab, "Gasp")
+  expect statuses(tab) == ["Waiting for Desmond", "Up next"]
+  tab.click("Next")
+  expect tab.texts(css(".origin")) == ["Paying off: Edith knows too much"]
+}
+
 test "a thread's title is kept back until the actor has thought of something" {
   tab = on_air()
   tab.click("Sigh")

@@ -35,6 +35,21 @@ test "the credits name what was paid off, and what each actor became" {
   expect tab.texts(css(".stars")) == ["★★☆☆☆"]
 }
 
+test "each sign has its own headline" {
+  (keys, headline) = each(
+    ("1", "Kitchen-sink drama is comedy of the year"),
+    ("2", "Nation grips its antimacassars"),
+    ("3", "Family’s every move a triumph"),
+    ("4", "Not a dry hanky in the land"),
+    ("5", "Questions in the House over television’s vilest family"),
+  )
+
+  tab = on_air()
+  perform(tab, keys)
+  expect tab.texts(css(".review h2")) == [headline]
+  expect tab.texts(css(".verdict")) == ["1 thread paid off, and not one left hanging."]
+}
+
 test "a tie between signs leaves the critic unsure, and an actor can be several things" {
   tab = on_air()
   perform(tab, "-1--54")
