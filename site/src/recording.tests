@@ -28,3 +28,22 @@ test "a code that's too short, too long or mistyped is refused" {
 }
 
 test "each sign has its own letter" { expect Sign.all.map(sign => letter(sign)) == "lgasb".bytes }
+
+// If this fails after a change to the script, links that people have already sent will break.
+test "a link that has been shared still opens the same show" {
+  show = replay("goosoolooaoboogooolosoaoobooolooooogooo") else panic("the link was refused")
+  expect show.lines.filter_map(line => line.meaning).map(meaning => meaning.twist.title) == [
+    "The vanishing milk",
+    "Nobody listens to June",
+    "Desmond on a bicycle",
+    "Desmond stands for Parliament",
+    "Desmond forecloses",
+    "Desmond knows too much",
+    "The three-armed cardigan",
+    "June’s old dog",
+    "Edith finds a voice",
+    "Vera and the sandcastles",
+    "Desmond tries the halls",
+    "One hat too many",
+  ]
+}

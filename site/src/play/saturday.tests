@@ -11,6 +11,29 @@ test "each topic is brought up once, and a callback comes in a later scene" {
   }
 }
 
+test "six lines go back to a topic, in different words for each sign and for none" {
+  callbacks = cues.filter(cue => cue.part is :callback(_))
+  expect callbacks.size == 6
+  for cue in callbacks {
+    wordings = Sign.all.map(sign => cue.spoken(sign).words) + [cue.spoken(none).words]
+    expect Set.of(wordings).size == 6
+  }
+}
+
+test "no two twists share a title or a line" {
+  var written = List<Text>()
+  for cue in cues {
+    :fresh(twists) = cue.part else continue
+    for sign in Sign.all {
+      twist = twists.get(sign)
+      written.extend([twist.title, twist.cover, twist.payoff.words])
+      if twist.turn is some(turn) { written.push(turn.words) }
+    }
+  }
+
+  expect written.size > 0 and Set.of(written).size == written.size
+}
+
 test "the scenes come in order, and every entrance or exit has a direction" {
   for i in 1..cues.size {
     (before, cue) = (cues[i - 1], cues[i])
