@@ -31,7 +31,6 @@ pub fn replay(code: Str) -> Show? {
 
   var show = Show(saturday.cues)
   for done, written in code.bytes {
-    invariant show.script == saturday.cues
     invariant show.lines.size == done + (if show.is_over { 0 } else { 1 })
     invariant show.is_over or show.last_line().meaning is none
     invariant every at in 0..done { code[at] == letter(show.lines[at].sign()) }
