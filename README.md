@@ -45,21 +45,47 @@ The brief left some things open, and they were decided like this:
 
 ## What’s proved, and what’s tested
 
-These are proved for any script and any signs, in `show.stet`, `script.stet` and `threads.stet`:
+These are proved for any signs, and any script that ends in scene three with everyone on stage:
 
 - A sign is accepted just when the last line has no meaning and the show isn’t over. It opens a
   thread, and nothing afterward changes that line, or what its topic has come to mean.
-- A scripted line that brings up a topic gets the twist that was written for its sign. A callback
-  uses the wording for the sign on its topic’s first line.
-- The next line comes from the oldest thread that can be played, and otherwise from the script. No
-  thread gets more lines than it’s owed.
-- The credits never cut the script short, and there are never more than 26 ad-libs. If there were
-  fewer, every thread was paid off.
-- The list that the credits are drawn from has every open thread, and no others.
+- A scripted line that brings up a topic gets the twist that was written for its sign. An ad-lib or
+  a callback gets that sign’s next stock twist, made from its own topic and its own two actors.
+- The script’s lines come in order, once each. A callback uses the wording for the sign on its
+  topic’s first line, or its plain words if there was none.
+- A thread’s lines are its own twist’s, and keep to its topic: any turn, then the payoff, and then
+  no more. The payoff waits for the scene after its sign, unless that was the last.
+- An ad-lib’s speaker and listener are on stage. There are at most 5 ad-libs by the end of scene
+  one, 14 by the end of scene two, and 26 in all.
+- The next line comes from the oldest thread that can be played, and otherwise from the script. The
+  credits roll just when there’s neither. If that’s before 26 ad-libs, every thread was paid off.
+- Every line with a meaning is on just one of the two lists that the board and the credits are drawn
+  from: paid off if it has had all its lines, and unresolved if not. Both lists are oldest first.
+- The board’s two figures are the lines that are still owed, and what’s left of the 26. Whatever a
+  thread is found to be waiting for is really in its way. The thread that’s found for an ad-lib’s
+  caption is the one that it answers, and for a callback’s, the one on its topic’s first line.
+- The list that the transcript is drawn from has every line once, in order, with its sign and cover.
+  The list that a costume is drawn from has just the signs that the actor’s lines have had.
+- A link’s code has a letter for each line’s sign. If a code is accepted, it gives a finished show
+  of this play, with just those signs on just those lines.
 
-The rest is only tested. Whole performances of the real play are compared with a plain model, which
-also covers the order of a thread’s lines and a payoff’s wait for the next scene. Page tests cover
-the controls and timing, and read back the stage, board, credits, transcript and links.
+The proofs stop at those values. They say nothing of what the page draws or plays, or when it lights
+a sign and moves on. So the rest is only tested:
+
+- **Whole performances** of the real play are compared, line for line, with a plain model that’s
+  given only the signs. It shares the play’s words and the stock twists with the real show.
+- **The words.** Each topic is brought up once, each callback has different words for each sign, and
+  each sign has eight stock twists of its own, whose payoffs name the topic.
+- **Links.** A finished show’s code is accepted, and gives that same show. One link is pinned, to
+  warn of a change that would break old ones.
+- **Reruns.** A rerun ends with the transcript that was shared, whether it’s left alone or its
+  viewer presses keys.
+- **The page.** Three busy shows are read back after every line, for the caption, voice, costumes
+  and board, and at the end for the credits and transcript. Other tests cover the controls, the
+  timing and the review.
+- **The page’s state** has three `tested claim`s in `broadcast.stet`, which page tests check after
+  each event: a rerun matches its original so far, the credits are up just when the show is over,
+  and the studio reacts just when the line has a meaning. The released page doesn’t check them.
 
 No check can tell whether the jokes agree with each other, or are any good. The sound has been
 measured for pitch, level and timing, but nobody has listened to it. **Read aloud** has been tried
