@@ -48,6 +48,11 @@ tested claim if @phase != :credits {
   (@phase is :reaction | :cover | :settling) == (@performance.last_line().meaning is not none)
 }
 
+// The address always has the signs of the show so far, or of the one that's being rerun.
+tested claim if @phase != :titles {
+  router.url.contains("={recording.record(@original else @performance)}")
+}
+
 pub live line = @performance.last_line()
 pub live origin = threads.origin(@performance, @performance.lines.size - 1)
 pub live is_on_air = @phase is not (:titles | :credits)

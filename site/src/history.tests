@@ -1,7 +1,12 @@
 // A show is the one thing that a person makes here, so no reload or new show may lose it.
-import test_tabs { css }
+import random
+import test_tabs { BrowserTab, css }
+import ./play/saturday
+import ./show { Show }
+import ./signs { Sign }
 import ./sound/loudspeaker { Loudspeaker }
-import ./studio { Silence, cover, light, on_air, perform, skip_to }
+import ./studio { Silence, cover, light, on_air, perform, skip_to, words }
+import ./threads
 
 with test_tabs, Loudspeaker = Silence {}
 
@@ -24,4 +29,93 @@ test "a show that's reloaded before its credits can be carried on" {
   expect cover(tab).ends_with("That’s how good a joke it is.")
   expect tab.texts(css(".open .title")) == ["The joke proposal"]
   expect tab.texts(css(".paid li")) == ["The vanishing milk"]
+}
+
+// The shows that the tab's history should hold, oldest first, and the one that it's at.
+data Visit { tab: BrowserTab, shows: List<Show>, at: Int = 0 }
+
+fn Visit.show(self) -> edit Show { @shows[@at] }
+
+fn Visit.play_line(edit self, sign: Sign?) {
+  if sign is some(lit) and @show().light(lit) {
+    light(@tab, lit.label)
+  } else {
+    @tab.click("Next")
+    @show().advance()
+    if @tab.count(css(".scene-card")) == 1 { @tab.click("Next") }
+  }
+}
+
+fn Visit.finish(edit self) {
+  perform(@tab, "")
+  while not @show().is_over { @show().advance() }
+}
+
+fn Visit.start_another(edit self) {
+  if @show().is_over {
+    @tab.click("Put on a new show")
+  } else {
+    @tab.reload()
+    @tab.click("Start afresh")
+  }
+
+  @tab.click("Next")
+  @at += 1
+  @shows.truncate(@at)
+  @shows.push(Show(saturday.cues))
+}
+
+// Goes Back, reloads or goes Forward, for -1, 0 or 1. It reloads if there's no show that way.
+fn Visit.travel(edit self, steps: Int) {
+  if steps == 0 or @shows.get(@at + steps) is none {
+    @tab.reload()
+  } else {
+    if steps < 0 { @tab.back() } else { @tab.forward() }
+    @at += steps
+  }
+
+  if not @show().is_over { @tab.click("Carry on") }
+}
+
+fn Visit.check(self) {
+  show = @show()
+  if show.is_over {
+    expect @tab.count(css(".paper .speech")) == show.lines.size
+    expect @tab.texts(css(".paper .covered")) == show.lines
+      .filter_map(line => line.meaning)
+      .map(it => "{it.sign.reaction} {it.twist.cover}")
+  } else {
+    expect words(@tab) == show.last_line().speech.words
+    expect cover(@tab) == (show.last_line().meaning?.twist.cover else "")
+    expect @tab.texts(css(".open .title, .paid li"))
+      == (threads.unresolved(show) + threads.paid_off(show)).map(it => it.meaning.twist.title)
+  }
+}
+
+test "every show is kept as it was left, through any reloads, reruns, new shows and Backs" {
+  set_time_limit(120s)
+  var dice = random.new(each(1, 2, 3, 4))
+  var visit = Visit { tab: on_air(), shows: [Show(saturday.cues)] }
+  for _ in 0..60 {
+    is_over = visit.show().is_over
+    match dice.below(12) {
+      0 => visit.start_another()
+      1 | 2 | 3 => visit.travel(dice.below(3) - 1)
+      4 => visit.finish()
+      5 | 6 if is_over => {
+        visit.tab.click("Watch the rerun")
+        for _ in 0..dice.below(9) { visit.tab.click("Next") }
+        visit.travel(dice.below(3) - 1)
+      }
+      _ if is_over => visit.start_another()
+      else => visit.play_line(Sign.all.get(dice.below(10)))
+    }
+
+    visit.check()
+  }
+
+  while visit.at > 0 {
+    visit.travel(-1)
+    visit.check()
+  }
 }
