@@ -19,6 +19,33 @@ pub fn record(show: Show) -> Text {
   show.lines.map(line => letter(line.sign())).utf8_lossy()
 }
 
+// The show as it stood when this was recorded, with its last line still on air.
+pub fn resume(code: Str) -> Show? {
+  // The show is of this play, and each line has just the sign that its letter names.
+  claim if result is some(shown) {
+    not shown.is_over
+      and shown.script == saturday.cues
+      and shown.lines.size == code.size
+      and every at, line in shown.lines { code[at] == letter(line.sign()) }
+  }
+
+  if code.is_empty() { return none }
+  var show = Show(saturday.cues)
+  for done, written in code.bytes {
+    invariant not show.is_over and show.lines.size == max(done, 1)
+    invariant done > 0 or show.last_line().meaning is none
+    invariant every at in 0..done { code[at] == letter(show.lines[at].sign()) }
+
+    if done > 0 { show.advance() }
+    if show.is_over { return none }
+    if written != no_sign {
+      _ = show.light(try Sign.all.first_where(sign => letter(sign) == written))
+    }
+  }
+
+  show
+}
+
 // This is none unless the code is that of a whole show, so a link that was cut short is refused.
 pub fn replay(code: Str) -> Show? {
   // The show is a finished one of this play, and each line has just the sign that its letter names.
@@ -29,19 +56,7 @@ pub fn replay(code: Str) -> Show? {
       and every at, line in shown.lines { code[at] == letter(line.sign()) }
   }
 
-  var show = Show(saturday.cues)
-  for done, written in code.bytes {
-    invariant show.lines.size == done + (if show.is_over { 0 } else { 1 })
-    invariant show.is_over or show.last_line().meaning is none
-    invariant every at in 0..done { code[at] == letter(show.lines[at].sign()) }
-
-    if show.is_over { return none }
-    if written != no_sign {
-      _ = show.light(try Sign.all.first_where(sign => letter(sign) == written))
-    }
-
-    show.advance()
-  }
-
+  var show = try resume(code)
+  show.advance()
   if show.is_over { show } else { none }
 }

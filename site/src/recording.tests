@@ -22,6 +22,22 @@ test "a busy show's code plays it back, but not with a letter more or less" (
   expect replay(code + "g") is none and replay(code.first_bytes(code.size - 1)) is none
 }
 
+test "a show can be resumed from any line, before or after its sign" (seed: u32, eagerness: u8) {
+  signs = drawn_signs(seed, eagerness)
+  var show = Show(saturday.cues)
+  while not show.is_over {
+    expect resume(record(show)) == show
+    if signs[show.lines.size - 1] is some(sign) {
+      expect show.light(sign)
+      expect resume(record(show)) == show
+    }
+
+    show.advance()
+  }
+}
+
+expect resume(each("", "x", "gox", "é", "o".repeat(24))) is none
+
 test "a code that's too short, too long or mistyped is refused" {
   expect replay("o".repeat(23))?.lines.size == 23
   expect replay(each("", "g", "o".repeat(22), "o".repeat(24), "x" + "o".repeat(22), "é")) is none
