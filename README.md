@@ -19,7 +19,9 @@ a line waits for its end, and pressing it again takes it back.
 - **Hold** (H) stops the show after each line, as does hiding the tab. **Next** (N) skips ahead.
 - The board shows each open thread, and what it’s waiting for.
 - The credits come with a review, and a transcript to copy or download. Their address is a link to
-  that show, which a friend can read or watch as a rerun. A reload before the credits starts over.
+  that show, which a friend can read or watch as a rerun.
+- A show is kept in its address as it goes. After a reload you can **Carry on** from the line that
+  was on air, and Back from a new show returns to the one before.
 - The page synthesizes the crowd, the organ and the actors’ wordless voices itself. **Read aloud**
   has the browser speak the real words, if it can. **Mute** (M) silences everything.
 
@@ -66,8 +68,8 @@ These are proved for any signs, and any script that ends in scene three with eve
   caption is the one that it answers, and for a callback’s, the one on its topic’s first line.
 - The list that the transcript is drawn from has every line once, in order, with its sign and cover.
   The list that a costume is drawn from has just the signs that the actor’s lines have had.
-- A link’s code has a letter for each line’s sign. If a code is accepted, it gives a finished show
-  of this play, with just those signs on just those lines.
+- A link’s code has a letter for each line’s sign. If a code is accepted, it gives a show of this
+  play, with just those signs on just those lines. One from the credits gives a finished show.
 
 The proofs stop at those values. They say nothing of what the page draws or plays, or when it lights
 a sign and moves on. So the rest is only tested:
@@ -76,16 +78,19 @@ a sign and moves on. So the rest is only tested:
   given only the signs. It shares the play’s words and the stock twists with the real show.
 - **The words.** Each topic is brought up once, each callback has different words for each sign, and
   each sign has eight stock twists of its own, whose payoffs name the topic.
-- **Links.** A finished show’s code is accepted, and gives that same show. One link is pinned, to
-  warn of a change that would break old ones.
+- **Links.** A show’s code is accepted, at any line or at the credits, and gives that same show. One
+  link is pinned, to warn of a change that would break old ones.
+- **Keeping a show.** Each is as it was left, after drawn runs of reloads, reruns, new shows, Back
+  and Forward.
 - **Reruns.** A rerun ends with the transcript that was shared, whether it’s left alone or its
   viewer presses keys.
 - **The page.** Three busy shows are read back after every line, for the caption, voice, costumes
   and board, and at the end for the credits and transcript. Other tests cover the controls, the
   timing and the review.
-- **The page’s state** has three `tested claim`s in `broadcast.stet`, which page tests check after
+- **The page’s state** has four `tested claim`s in `broadcast.stet`, which page tests check after
   each event: a rerun matches its original so far, the credits are up just when the show is over,
-  and the studio reacts just when the line has a meaning. The released page doesn’t check them.
+  the studio reacts just when the line has a meaning, and the address has the show’s signs. The
+  released page doesn’t check them.
 
 No check can tell whether the jokes agree with each other, or are any good. The sound has been
 measured for pitch, level and timing, but nobody has listened to it. **Read aloud** has been tried
@@ -99,7 +104,7 @@ It’s all in `site/src`.
 |-|-|
 | `show`, `script`, `threads` | The rules |
 | `play/`, `stock` | The words. A link holds only the signs, so changing who says what, or when, can break old links |
-| `broadcast` | The page’s state, and the pace of the show |
+| `broadcast` | The page’s state, its address, and the pace of the show |
 | `notices`, `transcript`, `recording` | The review, the transcript and the link |
 | `stage/`, `views/` | The picture, and the rest of the page |
 | `sound/` | The synthesizer, and the port that plays it |

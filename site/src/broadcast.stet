@@ -22,7 +22,13 @@ fn linked_show() -> Show? { recording.replay(try router.query("signs")) }
 
 pub var performance = linked_show() else Show(saturday.cues)
 pub var phase: Phase = if @performance.is_over { :credits } else { :titles }
-pub var is_link_damaged = router.query("signs") is not none and not @performance.is_over
+
+// A show that was left before its credits waits at the titles, since sound needs a click.
+pub live unfinished: Show? = recording.resume(router.query("so-far") else "")
+
+pub live is_link_damaged = (router.query("signs") else router.query("so-far")) is not none
+  and linked_show() is none
+  and @unfinished is none
 
 // During a rerun, this is the finished show whose signs are being followed.
 pub var original: Show? = none
@@ -61,15 +67,23 @@ pub live reaction: Sign? = if @phase is :titles | :reaction { @lit } else { none
 pub live takes_sign = @original is none and @phase is :line | :pause
 pub live is_waiting_for_sign = @takes_sign and @phase == :pause
 
+// Each show has its own place in the tab's history, so Back returns to the one before.
 pub fn start() {
-  router.replace("?")
   @original = none
-  begin()
+  go_on_air(Show(saturday.cues))
+  router.push(address())
+  begin_scene()
+}
+
+pub fn carry_on() {
+  go_on_air(@unfinished else return)
+  if @line.meaning is none { begin_line() } else { @phase = :cover }
 }
 
 pub fn start_rerun() {
   @original = @performance
-  begin()
+  go_on_air(Show(saturday.cues))
+  begin_scene()
 }
 
 pub fn leave_rerun() {
@@ -78,13 +92,12 @@ pub fn leave_rerun() {
   mixer.hush()
 }
 
-fn begin() {
+fn go_on_air(take show: Show) {
   mixer.wake()
   mixer.hush()
-  @performance = Show(saturday.cues)
+  @performance = show
   @armed = none
   @is_holding = false
-  begin_scene()
 
   // On a phone, the button that was pressed may be well down the page.
   Window.scroll_to("desk")
@@ -126,6 +139,7 @@ pub fn skip() {
 fn light(sign: Sign) {
   @armed = none
   if not @performance.light(sign) { return }
+  keep_address()
   @phase = :reaction
   mixer.react(sign)
 }
@@ -144,6 +158,7 @@ fn move_on() {
 fn next_line() {
   scene = copy @line.scene
   @performance.advance()
+  keep_address()
   if @performance.is_over {
     roll_credits()
   } else if @line.scene != scene {
@@ -173,12 +188,30 @@ fn begin_pause() {
   if @origin is some((:pays_off, _)) { mixer.play(:music(:payoff)) }
 }
 
-// The address becomes the show's link, so a reload doesn't lose the transcript.
 fn roll_credits() {
   @original = none
   @phase = :credits
   mixer.play(:music(:closing))
-  router.replace("?signs={recording.record(@performance)}")
+}
+
+fn address() -> Href {
+  code = recording.record(@performance)
+  if @performance.is_over { "?signs={code}" } else { "?so-far={code}" }
+}
+
+// The address is the only copy of a show that outlasts the page. A rerun leaves it alone.
+fn keep_address() {
+  if @original is none { router.replace(address()) }
+}
+
+task follow_history {
+  restart on router.url, router.arrival
+
+  if router.arrival != :back_forward { return }
+  mixer.hush()
+  @original = none
+  @performance = linked_show() else Show(saturday.cues)
+  @phase = if @performance.is_over { :credits } else { :titles }
 }
 
 // A hold lets an actor or the crowd finish, and stops the show at the next silence.

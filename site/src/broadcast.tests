@@ -23,18 +23,19 @@ test "a copied link shows a friend the same transcript, and so does a reload" {
   expect tab.texts(css(".paper p")) == transcript
 }
 
-test "a reload before the credits starts over, even after following a link" {
+test "a reload before the credits offers the new show, and not the link that was followed" {
   tab = open_tab(milk_link)
   tab.click("Put on a new show")
   tab.click("Next")
   studio.light(tab, "Boo")
   tab.reload()
-  expect tab.is_visible("Go on air")
-    and tab.has_text(css(".caption"), "Nothing happens in this play")
+  expect tab.has_text(css(".caption"), "The actors are waiting in scene 1.")
+  tab.click("Carry on")
+  expect tab.texts(css(".open .title")) == ["Edith’s milk racket"]
 }
 
 test "a damaged link says so, and a new show can still go on" {
-  tab = open_tab("/?signs=gooo")
+  tab = open_tab(each("/?signs=gooo", "/?signs=", "/?so-far=gox"))
   expect tab.has_text(css(".caption"), "That link to a show is damaged")
   tab.click("Go on air")
   tab.click("Next")

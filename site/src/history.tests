@@ -60,6 +60,9 @@ fn Visit.start_another(edit self) {
   }
 
   @tab.click("Next")
+
+  // A show in which nothing has happened has the same address, so the new one takes its place.
+  if @show() == Show(saturday.cues) { return }
   @at += 1
   @shows.truncate(@at)
   @shows.push(Show(saturday.cues))

@@ -13,6 +13,8 @@ p { margin: 0; text-wrap: balance }
 
 .invitation { font-size: 0.9em }
 button { justify-self: center; margin-top: 0.6rem; padding-inline: 2rem; font: 700 1.05rem var(--font-sans) }
+.choices { display: flex; justify-content: center; gap: 0.5rem }
+.choices button { padding-inline: 1.25rem }
 
 .hint { color: var(--dim); font-style: italic }
 

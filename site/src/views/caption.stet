@@ -1,12 +1,17 @@
 // The words that are being spoken.
 import ../broadcast
+import ../script { Scene }
 import ../show { Line }
 import ../timing
 
 pub view Caption() {
   <div class="caption" aria-live="polite">
     match broadcast.phase {
-      :titles | :credits => <Invitation/>
+      :titles | :credits => if broadcast.unfinished is some(show) {
+        <Apology scene={show.last_line().scene}/>
+      } else {
+        <Invitation/>
+      }
       :scene_card => <p class="hint">"Stand by…"</p>
       else => <Spoken key={broadcast.performance.lines.size} line={broadcast.line}/>
     }
@@ -22,6 +27,16 @@ view Invitation() {
     }
   </p>
   <button class="primary" autofocus on.click={broadcast.start()}>"Go on air"</button>
+}
+
+view Apology(scene: Scene) {
+  <p class="invitation">
+    "We apologize for the break. The actors are waiting in scene {scene.number}."
+  </p>
+  <div class="choices">
+    <button class="primary" autofocus on.click={broadcast.carry_on()}>"Carry on"</button>
+    <button on.click={broadcast.start()}>"Start afresh"</button>
+  </div>
 }
 
 view Spoken(line: Line) {
