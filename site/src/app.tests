@@ -87,6 +87,15 @@ test "a sign that's pressed during a line waits, and can be changed or taken bac
   expect words(tab) == shed and tab.count(css(".sign.lit, .sign.armed")) == 0
 }
 
+test "a sign's key can be held down, and doesn't take its own sign back" {
+  tab = on_air()
+  tab.key_down("2")
+  tab.key_repeat("2")
+  tab.key_up("2")
+  wait(2s)
+  expect tab.texts(css(".lit .lamp")) == ["Gasp"]
+}
+
 test "a laugh turns the proposal into a joke, and the last scene knows it" {
   tab = on_air()
   skip_to(tab, "June, will you marry me?")
