@@ -157,3 +157,30 @@ test "no run of clicks and keys breaks the page" {
   set_time_limit(120s)
   open_tab(each("/", "/?signs=goooooooooooooooooooooooo")).run_random_steps(60)
 }
+
+// Next is left out, since holding it is a way to wind the show on.
+test "a key that's held down does just what one press does, whenever it's pressed" {
+  set_time_limit(120s)
+  (target, key) = each(
+    ("Next", "1"),
+    ("Next", "5"),
+    ("Next", "h"),
+    ("Next", "m"),
+    ("Sigh", "enter"),
+    ("Hold", "enter"),
+    ("Read aloud", "enter"),
+  )
+
+  // These fall in the first line, its pause, and the second line.
+  delay = each(0s, 2s, 5s)
+  (held, pressed) = (on_air(), on_air())
+  wait(delay)
+  pressed.press_in(target, key)
+  held.focus(target)
+  held.key_down(key)
+  for _ in 0..12 {
+    held.key_repeat(key)
+    expect held.screen() == pressed.screen()
+    wait(1s)
+  }
+}
