@@ -17,6 +17,7 @@ Press **Go on air**. After a line, click a sign or press **1** to **5**. A sign 
 a line waits for its end, and pressing it again takes it back.
 
 - **Hold** (H) stops the show after each line, as does hiding the tab. **Next** (N) skips ahead.
+  N is the only key that repeats when it’s held down.
 - The board shows each open thread, and what it’s waiting for.
 - The credits come with a review, and a transcript to copy or download. Their address is a link to
   that show, which a friend can read or watch as a rerun.

@@ -47,10 +47,15 @@ fn obey(key: Key) {
 view Page() {
   var listener = shortcuts.Listener()
 
-  <div
-    class="studio dark"
-    on.keydown={if @listener.press(event, commands()) is some(key) { obey(key) }}
-  >
+  // A key that's held down is one press, or it would undo itself. Only N repeats, to wind the show
+  // on.
+  fn hear(event: KeyEvent) {
+    if event.repeat and event.key == "Enter" { event.prevent_default() }
+    key = @listener.press(event, commands()) else return
+    if key == :next or not event.repeat { obey(key) }
+  }
+
+  <div class="studio dark" on.keydown={hear(event)}>
     <Desk/>
     if broadcast.phase == :credits { <Ending/> } else { <Floor/> }
     <toasts.ToastList/>

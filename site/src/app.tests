@@ -158,8 +158,14 @@ test "no run of clicks and keys breaks the page" {
   open_tab(each("/", "/?signs=goooooooooooooooooooooooo")).run_random_steps(60)
 }
 
-// Next is left out, since holding it is a way to wind the show on.
-test "a key that's held down does just what one press does, whenever it's pressed" {
+test "holding N down winds the show on" {
+  tab = on_air()
+  tab.key_down("n")
+  tab.key_repeat("n")
+  expect words(tab) == "There’s a letter. It’s from Canada."
+}
+
+test "any other key that's held down does just what one press does, whenever it's pressed" {
   set_time_limit(120s)
   (target, key) = each(
     ("Next", "1"),
