@@ -1,4 +1,5 @@
 import test_tabs { BrowserTab, css, wait }
+import ../cast { Role }
 import ../sound/loudspeaker { Loudspeaker }
 import ../studio { Silence, light, on_air, skip_to, words }
 
@@ -56,4 +57,17 @@ test "the actors come and go as the directions say" {
   skip_to(tab, "I shall only be staying")
   expect tab.texts(css(".direction")) == ["Walter goes out. Aunt Vera arrives with a suitcase."]
   expect is_in_wings(tab, "walter") and not is_in_wings(tab, "vera")
+}
+
+// Those who can be seen in the picture, or any part of them.
+fn in_picture(tab: BrowserTab) -> List<Role> {
+  picture = tab.bounding_box(css(".stage > svg"))
+  Role.all.filter(role => tab.bounding_box(css(".actor-{role.name}")).overlaps(picture))
+}
+
+test "only Edith and Walter are seen at breakfast, in a small laptop's window" {
+  tab = on_air()
+  tab.resize(1366, 650)
+  wait(2s)
+  expect in_picture(tab) == [:edith, :walter]
 }
