@@ -1,5 +1,6 @@
 import test_tabs { BrowserTab, css, wait }
 import ../cast { Role }
+import ../play/saturday
 import ../sound/loudspeaker { Loudspeaker }
 import ../studio { Silence, light, on_air, skip_to, words }
 
@@ -70,4 +71,19 @@ test "only Edith and Walter are seen at breakfast, in a small laptop's window" {
   tab.resize(1366, 650)
   wait(2s)
   expect in_picture(tab) == [:edith, :walter]
+}
+
+test "the picture has just those who are on stage, at each entrance and in a window of any shape" {
+  set_time_limit(120s)
+  tab = on_air()
+
+  // With this, nobody is caught while they're walking off.
+  tab.set_reduced_motion(true)
+  for cue in saturday.cues.filter(cue => not cue.direction.is_empty()) {
+    skip_to(tab, cue.speech.words)
+    for (width, height) in [(320, 568), (890, 320), (900, 1400), (1366, 650), (3440, 600)] {
+      tab.resize(width, height)
+      expect in_picture(tab) == Role.all.filter(role => cue.on_stage.has(role))
+    }
+  }
 }
