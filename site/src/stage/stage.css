@@ -1,6 +1,7 @@
-.stage { position: relative; overflow: hidden; container-type: size }
+.stage { position: relative; overflow: hidden; container-type: size; background: var(--black) }
 
-svg { position: absolute; inset: 0; width: 100%; height: 100%; max-width: none }
+/* A picture that was any wider would take in the actors who are waiting in the wings. */
+svg { position: absolute; inset: 0; width: 100%; height: 100%; max-width: 300cqh; margin: auto }
 
 /* The lamps fall off toward the wings, and take the color of a sign that's lit. */
 .stage::after, .wash { content: ""; position: absolute; inset: 0; pointer-events: none }
