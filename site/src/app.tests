@@ -153,6 +153,12 @@ test "every screen fits a phone, and the signs are in view with the stage" {
   expect becomes_true(2s, () => tab.bounding_box(css("#desk")).y >= 0.0)
 }
 
+test "the signs are in view on a phone that's held sideways" {
+  tab = on_air()
+  tab.resize(844, 390)
+  expect tab.bounding_boxes(css(".lamp")).all(lamp => lamp.y + lamp.height <= 390.0)
+}
+
 test "no run of clicks and keys breaks the page" {
   set_time_limit(120s)
   open_tab(each("/", "/?signs=goooooooooooooooooooooooo")).run_random_steps(60)
