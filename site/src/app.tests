@@ -1,4 +1,4 @@
-import test_tabs { becomes_true, css, open_tab, wait }
+import test_tabs { BoundingBox, BrowserTab, becomes_true, css, open_tab, wait }
 import ./studio { Silence, cover, light, on_air, skip_to, wait_for_pause, words }
 import ./timing
 
@@ -157,6 +157,43 @@ test "the signs are in view on a phone that's held sideways" {
   tab = on_air()
   tab.resize(844, 390)
   expect tab.bounding_boxes(css(".lamp")).all(lamp => lamp.y + lamp.height <= 390.0)
+}
+
+fn is_inside(inner: BoundingBox, outer: BoundingBox) -> Bool {
+  inner.x >= outer.x
+    and inner.x + inner.width <= outer.x + outer.width
+    and inner.y >= outer.y
+    and inner.y + inner.height <= outer.y + outer.height
+}
+
+fn fits(tab: BrowserTab, width: Int, height: Int) -> Bool {
+  tab.resize(width, height)
+  window = BoundingBox { x: 0.0, y: 0.0, width: F64(width), height: F64(height) }
+  caption = tab.bounding_box(css(".caption"))
+  tab.bounding_boxes(css("#desk button, .stage, .caption, .lamp")).all(it => is_inside(it, window))
+    and tab.bounding_boxes(css(".caption p")).all(row => is_inside(row, caption))
+    and tab.bounding_box(css(".stage")).height >= 120.0
+}
+
+test "the controls, stage, words and signs are all in view together, in a window of any shape" {
+  set_time_limit(120s)
+
+  // This is about the fullest caption: a direction, a thread, a long line and a sign that's
+  // waiting.
+  tab = on_air()
+  skip_to(tab, "June, will you marry me?")
+  light(tab, "Sigh")
+  skip_to(tab, "Desmond asked me to marry him, and it can never be.")
+  tab.click("Applaud")
+  var cramped = List<(Int, Int)>()
+  for width in [320, 360, 430, 568, 667, 844, 932, 1280] {
+    for height in [320, 390, 480, 560, 640, 900] {
+      is_real_size = max(width, height) >= 560
+      if is_real_size and not fits(tab, width, height) { cramped.push((width, height)) }
+    }
+  }
+
+  expect cramped == []
 }
 
 test "no run of clicks and keys breaks the page" {
