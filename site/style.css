@@ -42,6 +42,13 @@ body { color: var(--cream); background: var(--house) }
   .floor { grid-template-rows: min(64vw, 45dvh) }
 }
 
+/* A phone that's held sideways has the caption beside the stage, to leave room for the signs. */
+@media (max-height: 35rem) and (orientation: landscape) {
+  .studio { display: block; height: auto; min-height: 0 }
+  .floor { grid-template: max(10rem, 100dvh - 10rem) / minmax(0, 4fr) minmax(0, 5fr) }
+  .floor > :nth-child(n + 3) { grid-column: 1 / -1 }
+}
+
 @media (prefers-reduced-motion: reduce) {
   .stage *, .audience *, .roll, .open li { animation: none !important; transition: none !important }
 }

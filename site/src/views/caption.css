@@ -48,3 +48,8 @@ button { justify-self: center; margin-top: 0.6rem; padding-inline: 2rem; font: 7
   .caption { height: 10.5rem; padding: 0 0.75rem; font-size: 1.15rem }
   .slug, .earlier, .reaction, .prompt { font-size: 0.85rem }
 }
+
+@media (max-height: 35rem) and (orientation: landscape) {
+  .caption { height: auto; padding: 0 0.75rem; font-size: 1.1rem }
+  .slug, .earlier, .reaction, .prompt { font-size: 0.85rem }
+}
