@@ -1,37 +1,35 @@
 // Read aloud, with a browser that has a voice. The real one can't be tried without a speaker.
+import random
 import test_tabs { BrowserTab, css, open_tab, wait }
 import ../cast { Role }
-import ../timing
 import ./clips { Clip }
 import ./loudspeaker { Loudspeaker }
 
 with test_tabs
 
-// It gives no sign of life until `delay` after it's been given a line.
-type Reader { delay: Duration, reading: (Moment, Moment)? = none }
+// A fake can't see the page's clock, so a prompt voice reads until the page has looked four times.
+// A late one shows no sign of life, but has its line still to read until it's hushed.
+type Reader { is_prompt: Bool, looks_left: Int = 0 }
 
 Reader is Loudspeaker {
   fn wake(self) {}
   fn set_muted(self, _is_muted: Bool) {}
-  fn hush(edit self) { @reading = none }
+  fn hush(edit self) { @looks_left = 0 }
 
-  fn is_reading(self) -> Bool {
-    @reading is some((start, end)) and start <= Clock.now() < end
+  fn is_reading(edit self) -> Bool {
+    if not @is_prompt or @looks_left == 0 { return false }
+    @looks_left -= 1
+    true
   }
 
-  fn read_aloud(edit self, _role: Role, words: Str) {
-    @expect_nothing_to_read()
-    start = Clock.now() + @delay
-    @reading = (start, start + timing.length(words))
+  fn read_aloud(edit self, _role: Role, _words: Str) {
+    expect @looks_left == 0
+    @looks_left = 4
   }
 
   fn play(self, clip: Clip) {
-    if clip is :speech(..) { @expect_nothing_to_read() }
+    if clip is :speech(..) { expect @looks_left == 0 }
   }
-}
-
-fn Reader.expect_nothing_to_read(self) {
-  if @reading is some((_, end)) and Clock.now() < end { panic("two voices are talking at once") }
 }
 
 fn start_reading() -> BrowserTab {
@@ -43,7 +41,7 @@ fn start_reading() -> BrowserTab {
 }
 
 test "a voice that starts too late doesn't talk over the actor's own"
-    with Loudspeaker = Reader { delay: 600ms } {
+    with Loudspeaker = Reader { is_prompt: false } {
   tab = start_reading()
   wait(1s)
   expect Loudspeaker.play.calls.count(call => call.args.clip is :speech(..)) == 1
@@ -51,10 +49,37 @@ test "a voice that starts too late doesn't talk over the actor's own"
 }
 
 test "muting and unmuting as a line starts doesn't turn Read aloud off"
-    with Loudspeaker = Reader { delay: 0s } {
+    with Loudspeaker = Reader { is_prompt: true } {
   tab = start_reading()
   tab.press("m")
   tab.press("m")
   wait(1s)
   expect tab.attribute("Read aloud", "aria-pressed") == "true" and tab.count(css(".toast")) == 0
+}
+
+// The Reader itself fails the test if two voices talk at once.
+fn fidget(tab: BrowserTab, seed: u32) {
+  var dice = random.new(seed)
+  for _ in 0..120 {
+    if tab.count(css(".credits")) == 1 { tab.click("Put on a new show") }
+    match dice.below(10) {
+      0 | 1 | 2 => tab.press("m")
+      3 | 4 => tab.press("n")
+      5 => tab.press("{1 + dice.below(5)}")
+      6 => tab.click("Read aloud")
+      7 => wait(100ms * dice.below(60))
+      else => wait(50ms * dice.below(10))
+    }
+  }
+}
+
+test "a prompt voice has the stage to itself and is never denied, whatever the listener does"
+    with Loudspeaker = Reader { is_prompt: true } {
+  tab = start_reading()
+  always(() => not tab.has_text(css(".studio"), "no voice"), () => fidget(tab, each(1, 2, 3)))
+}
+
+test "a late voice never talks over another, whatever the listener does"
+    with Loudspeaker = Reader { is_prompt: false } {
+  fidget(start_reading(), each(1, 2, 3))
 }
