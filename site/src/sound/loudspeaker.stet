@@ -11,6 +11,8 @@ pub port Loudspeaker {
   play(clip: Clip)
 
   read_aloud(role: Role, words: Str)
+
+  // A line that's waiting for its voice to start counts too.
   is_reading() -> Bool
 
   // Cuts off the actor or the organ, and leaves the crowd to finish.
@@ -52,7 +54,7 @@ pub WebAudio is Loudspeaker {
   }
 
   fn is_reading(self) -> Bool {
-    window.supports("speechSynthesis") and window.speech_synthesis.speaking
+    window.supports("speechSynthesis") and (window.speech_synthesis.speaking or window.speech_synthesis.pending)
   }
 
   fn hush(self) {

@@ -13,13 +13,19 @@ pub var is_muted = false
 // The page's own voices have no real words, so a listener can ask for the browser's instead.
 pub var reads_aloud = false
 
+// Muting cuts off the line that's being read, and unmuting doesn't bring it back.
+var is_cut_off = false
+
 pub fn wake() { Loudspeaker.wake() }
 
 pub fn toggle_mute() {
   @is_muted = not @is_muted
   Loudspeaker.wake()
   Loudspeaker.set_muted(@is_muted)
-  if @is_muted { Loudspeaker.hush() }
+  if @is_muted {
+    Loudspeaker.hush()
+    @is_cut_off = true
+  }
 }
 
 pub fn toggle_reading() { @reads_aloud = not @reads_aloud }
@@ -43,9 +49,12 @@ pub fn speak(role: Role, words: Text, after: Sign?) {
 
 // Returns false if the browser has no voice to read with.
 fn read_aloud(role: Role, words: Text) -> Bool {
+  @is_cut_off = false
   Loudspeaker.read_aloud(role, words)
   await sleep(start_up_time)
-  if not Loudspeaker.is_reading() and not @is_muted {
+  if not Loudspeaker.is_reading() and not @is_cut_off {
+    // The browser still has the line, and might yet read it over the actor.
+    Loudspeaker.hush()
     @reads_aloud = false
     toasts.show("This browser has no voice to read with, so the actors will use their own.")
     return false
