@@ -54,7 +54,8 @@ pub WebAudio is Loudspeaker {
   }
 
   fn is_reading(self) -> Bool {
-    window.supports("speechSynthesis") and (window.speech_synthesis.speaking or window.speech_synthesis.pending)
+    window.supports("speechSynthesis")
+      and (window.speech_synthesis.speaking or window.speech_synthesis.pending)
   }
 
   fn hush(self) {
