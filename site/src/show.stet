@@ -124,6 +124,14 @@ pub type Show {
       @lines[at] == Line { ..line, meaning: line.meaning else @lines[at].meaning }
     }
   }
+  // Once the next line has been said, it's too late to give a line a meaning.
+  claim every method {
+    every at in 0..old @lines.size - 1 { @lines[at] == (old @lines)[at] }
+  }
+  // No method lets the script, or a younger thread, go ahead of the oldest that can be played.
+  claim every method {
+    if @lines.get(old @lines.size) is some(next) { next.answers == old @next_thread() }
+  }
 
 // A show begins with its first line.
 pub fn Show.new(script: Script) -> Show {
