@@ -2,7 +2,6 @@
 // their own checks, so this asks whether the page shows, and the actors say, just what the rules
 // decided.
 import test_tabs { BrowserTab, css, open_tab }
-import ./cast { Role }
 import ./play/saturday
 import ./rehearsal { drawn_signs }
 import ./show { Line, Show }
@@ -60,7 +59,18 @@ fn check_credits(tab: BrowserTab, show: Show) {
 
 fn check_transcript(tab: BrowserTab, show: Show) {
   var shown = List<Text>(), typed = List<Text>()
-  for line in show.lines {
+  for at, line in show.lines {
+    if show.lines[..at].all(earlier => earlier.scene != line.scene) {
+      heading = "Scene {line.scene.number}. {line.scene.title}"
+      shown.push(heading)
+      typed.push(heading.upper_ascii())
+    }
+
+    if not line.direction.is_empty() {
+      shown.push("({line.direction})")
+      typed.push("({line.direction})")
+    }
+
     (name, said) = (line.speech.speaker.called, line.speech.words)
     shown.push(if line.answers is none { "{name} {said}" } else { "{name} {said} ad lib" })
     var paragraph = "{name.upper_ascii()}: {said}"
@@ -72,14 +82,10 @@ fn check_transcript(tab: BrowserTab, show: Show) {
     typed.push(paragraph)
   }
 
-  expect tab.texts(css(".paper .speech, .paper .covered")) == shown
+  expect tab.texts(css(".paper h3, .paper p:not(.subtitle)")) == shown
   tab.click("Copy transcript")
   copied = tab.copied() else panic("nothing was copied")
-  expect copied.lines().filter(row => is_spoken(row)).map(row => Text(row)) == typed
-}
-
-fn is_spoken(row: Str) -> Bool {
-  Role.all.any(role => row.starts_with("{role.called.upper_ascii()}: "))
+  expect copied.contains("As broadcast live\n\n{typed.join("\n\n")}\n\nLEFT UNRESOLVED\n")
 }
 
 test "the page follows the rules from the first line to the credits" {
