@@ -15,8 +15,10 @@ test "Back from a new show returns to the transcript of the one before" {
   perform(tab, "2-4")
   (link, transcript) = (tab.address(), tab.texts(css(".paper p")))
   tab.click("Put on a new show")
+  hushes = Loudspeaker.hush.calls.size
   tab.back()
   expect tab.address() == link and tab.texts(css(".paper p")) == transcript
+  expect Loudspeaker.hush.calls.size == hushes + 1
 }
 
 test "a show that's reloaded before its credits can be carried on" {
