@@ -47,10 +47,8 @@ fn obey(key: Key) {
 view Page() {
   var listener = shortcuts.Listener()
 
-  // A key that's held down is one press, or it would undo itself. Only N repeats, to wind the show
-  // on.
+  // A key that's held down is one press, or it would undo itself. N repeats, to wind the show on.
   fn hear(event: KeyEvent) {
-    if event.repeat and event.key == "Enter" { event.prevent_default() }
     key = @listener.press(event, commands()) else return
     if key == :next or not event.repeat { obey(key) }
   }
