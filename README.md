@@ -11,6 +11,19 @@ The page is written in Stet, whose pages are experimental. It has only been trie
     stet prove          # proves the claims
     stet release        # writes the site to site/dist
 
+## Questions for the owner
+
+A link holds only the signs, so a change to any of these would alter or break links already shared.
+
+1. **Does a thread wait from its sign, or from its latest line?** It’s from its sign, so an old
+   thread can have two lines running while a newer one has had none. The other way, they take turns.
+2. **Should the actors be able to run out of time?** The brief says that they must pay everything
+   off, and also that the credits list what’s unresolved. They have 26 ad-libs, so a sign on about
+   half the lines usually leaves loose ends. With no limit, that list would always be empty.
+3. **May a stock twist come round again?** A sign’s ninth is its first. With a sign on every line,
+   four shows in five repeat a joke, and one in six has the same title under both “Paid off” and
+   “Left unresolved”. With a sign on half, it’s rare. Ruling it out takes 32 for each sign.
+
 ## How to use it
 
 Press **Go on air**. After a line, click a sign or press **1** to **5**. A sign that you press during
@@ -48,10 +61,12 @@ The brief left some things open, and they were decided like this:
 
 ## What’s proved, and what’s tested
 
-These are proved for any signs, and any script that ends in scene three with everyone on stage:
+These are proved for any signs, and any script that ends in scene three with everyone on stage. That
+the play’s scenes are in order is only tested.
 
 - A sign is accepted just when the last line has no meaning and the show isn’t over. It opens a
-  thread, and nothing afterward changes that line, or what its topic has come to mean.
+  thread, and nothing afterward changes that line, or what its topic has come to mean. A line that
+  was let pass never gets a meaning later.
 - A scripted line that brings up a topic gets the twist that was written for its sign. An ad-lib or
   a callback gets that sign’s next stock twist, made from its own topic and its own two actors.
 - The script’s lines come in order, once each. A callback uses the wording for the sign on its
@@ -86,8 +101,11 @@ a sign and moves on. So the rest is only tested:
 - **Reruns.** A rerun ends with the transcript that was shared, whether it’s left alone or its
   viewer presses keys.
 - **The page.** Three busy shows are read back after every line, for the caption, voice, costumes
-  and board, and at the end for the credits and transcript. Other tests cover the controls, the
-  timing and the review.
+  and board, and at the end for the credits and transcript. Other tests cover the controls, keys
+  that are held down, the timing and the review.
+- **The layout.** The controls, stage, words and signs are in view together in 39 sizes of window.
+  In five, the picture has just those who are on stage, at each entrance and exit.
+- **Read aloud.** With a fake voice, two voices never talk at once, whatever the listener presses.
 - **The page’s state** has four `tested claim`s in `broadcast.stet`, which page tests check after
   each event: a rerun matches its original so far, the credits are up just when the show is over,
   the studio reacts just when the line has a meaning, and the address has the show’s signs. The
