@@ -11,19 +11,6 @@ The page is written in Stet, whose pages are experimental. It has only been trie
     stet prove          # proves the claims
     stet release        # writes the site to site/dist
 
-## Questions for the owner
-
-A link holds only the signs, so a change to any of these would alter or break links already shared.
-
-1. **Does a thread wait from its sign, or from its latest line?** It’s from its sign, so an old
-   thread can have two lines running while a newer one has had none. The other way, they take turns.
-2. **Should the actors be able to run out of time?** The brief says that they must pay everything
-   off, and also that the credits list what’s unresolved. They have 26 ad-libs, so a sign on about
-   half the lines usually leaves loose ends. With no limit, that list would always be empty.
-3. **May a stock twist come round again?** A sign’s ninth is its first. With a sign on every line,
-   four shows in five repeat a joke, and one in six has the same title under both “Paid off” and
-   “Left unresolved”. With a sign on half, it’s rare. Ruling it out takes 32 for each sign.
-
 ## How to use it
 
 Press **Go on air**. After a line, click a sign or press **1** to **5**. A sign that you press during
@@ -31,7 +18,10 @@ a line waits for its end, and pressing it again takes it back.
 
 - **Hold** (H) stops the show after each line, as does hiding the tab. **Next** (N) skips ahead.
   N is the only key that repeats when it’s held down.
-- The board shows each open thread, and what it’s waiting for.
+- The board shows each open thread, and what it’s waiting for. A thread’s card and its entry in the
+  credits show the later signs that it has had, in order.
+- During a thread’s own line, each sign says whether it’s free or costs a line. Once one is lit, the
+  caption says whether it played the thread up or complicated it.
 - The credits come with a review, and a transcript to copy or download. Their address is a link to
   that show, which a friend can read or watch as a rerun.
 - A show is kept in its address as it goes. After a reload you can **Carry on** from the line that
@@ -41,23 +31,40 @@ a line waits for its end, and pressing it again takes it back.
 
 ## The rules
 
-1. **A line gets at most one meaning.** Its speaker carries straight on to justify it, and that
-   opens a thread, which is owed one or two more lines.
-2. **Later scenes respect it.** A thread’s lines are written for its meaning. Six scripted lines go
+1. **A line gets at most one sign.** Its speaker carries straight on to justify it. Unless the line
+   is a thread’s own, that gives it a meaning and opens a thread, which is owed one or two more lines.
+2. **Later scenes respect a meaning.** A thread’s lines are written for it. Six scripted lines go
    back to an earlier topic, in words that depend on what it meant, and costumes change for good.
-3. **The next line goes to the open thread that has waited longest and can be played now.** If none
+3. **A sign on a thread’s own line goes to that thread.** Those are its ad-libs, and the callback
+   that recalls it. The sign never opens a thread, changes what one means, or reopens one that’s been
+   paid off. It counts for costumes, billing and the headline.
+   - It **complicates** the thread if that’s still open after the line, was opened by a different
+     sign, and hasn’t been complicated before. The line’s listener then owes its speaker a reply,
+     which is the thread’s next line, ahead of any turn or payoff.
+   - Otherwise it **plays the thread up**, and costs nothing. So a sign on a payoff is always free.
+4. **The next line goes to the open thread that has waited longest and can be played now.** If none
    can be played, the script goes on.
-4. **The credits list every thread left unresolved.**
+5. **The credits list every thread left unresolved,** once each.
+6. **A link always gives the same transcript,** word for word. Links from before rule 3 keep the old
+   rules for reading, reruns and Carry on: every sign opens a thread, with a stock twist on an ad-lib
+   or a callback. Every new show has the new rules, and the code in its link begins with a 2.
 
-The brief left some things open, and they were decided like this:
+In more detail:
 
 - The justification is the rest of the same speech. It takes no sign, and never waits its turn.
-- A thread has waited since its sign was lit, even if it has had a line since.
+- A thread has waited since the sign that opened it, whatever lines or signs it has had since.
 - A thread can be played when its next line’s speaker and listener are on stage, and there’s time.
   A payoff also waits for the scene after its sign, unless that was the last.
 - There’s time for 5 ad-libs by the end of scene one, 14 by the end of scene two, and 26 in all.
-- Ad-libs and those six callbacks take signs too. They get a stock twist about the remark, which
-  leaves its topic’s meaning alone. Each sign has eight, and then they come round again.
+  Replies count, and the actors can run out of time.
+- A callback whose topic was let pass recalls no thread. A sign on it opens one with a stock twist
+  about the remark. Each sign has eight, which only an old show can use up and repeat.
+- The answer to a later sign picks up a detail of the line that was just said. A reply squares the
+  two signs, and picks up a detail from the thread’s opening. Neither gives away or contradicts a
+  payoff.
+- A laugh at any of the 85 written payoffs has an answer of its own. The other answers and the
+  replies come from patterns, and none returns within eight lightings of its sign. Nobody says the
+  same words twice in a new show.
 
 ## What’s proved, and what’s tested
 
