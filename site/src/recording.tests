@@ -1,4 +1,7 @@
+import codec
+import sha256 { Sha256 }
 import ./rehearsal { drawn_signs, performed }
+import ./transcript
 
 test "any show can be played back from its recording" (signs: List<Sign?>) {
   var show = Show(saturday.cues)
@@ -62,4 +65,25 @@ test "a link that has been shared still opens the same show" {
     "Desmond tries the halls",
     "One hat too many",
   ]
+}
+
+// The digest was taken from the program as it was when these links were shared. Never update it.
+test "links from before a sign could build on a thread give the same transcripts, word for word" {
+  var digest = Sha256(), payoffs = Set<Text>()
+  for seed in 0..512 {
+    code = record(performed(drawn_signs(u32(seed), u8(seed / 2))))
+    show = replay(code) else panic("the link was refused")
+    digest.add("{code}\n{transcript.text(show)}")
+    for line in show.lines {
+      if line.meaning is some(meaning)
+          and not meaning.is_stock
+          and show.lines.any(later => later.speech == meaning.twist.payoff) {
+        payoffs.add(meaning.twist.title)
+      }
+    }
+  }
+
+  expect payoffs.size == 85
+  expect codec.hex(digest.digest())
+    == "374bd6e7e6a8246a3e3cbdf1cc36009a091ff58b9642641806481f1b245c920a"
 }
