@@ -43,7 +43,8 @@ var warming_up: Sign? = none
 // A rerun says what its original said, and every line that's finished meant the same.
 tested claim if @original is some(original) {
   finished = @performance.lines.size - 1
-  @performance.lines[..finished] == original.lines[..finished]
+  @performance.rules == original.rules
+    and @performance.lines[..finished] == original.lines[..finished]
 }
 
 // The credits are up just when the show is over, and the actors only react to a line with a
@@ -82,7 +83,7 @@ pub fn carry_on() {
 
 pub fn start_rerun() {
   @original = @performance
-  go_on_air(Show(saturday.cues))
+  go_on_air(Show(saturday.cues, @performance.rules))
   begin_scene()
 }
 

@@ -2,6 +2,7 @@ import random
 import test_tabs { becomes_true, css, open_tab, wait }
 import ./recording
 import ./rehearsal { drawn_signs, performed }
+import ./show { Rules }
 import ./sound/loudspeaker { Loudspeaker }
 import ./studio { Silence, cover, on_air, perform, words }
 
@@ -17,7 +18,7 @@ test "a copied link shows a friend the same transcript, and so does a reload" {
   tab.click("Copy link")
   link = tab.copied() else panic("nothing was copied")
   expect link.starts_with("http") and link.ends_with(tab.address())
-  expect tab.address().starts_with("/?signs=gosolooabo")
+  expect tab.address().starts_with("/?signs=2gosolooabo")
   expect open_tab(tab.address(), browser: "friend").texts(css(".paper p")) == transcript
   tab.reload()
   expect tab.texts(css(".paper p")) == transcript
@@ -32,6 +33,7 @@ test "a reload before the credits offers the new show, and not the link that was
   expect tab.has_text(css(".caption"), "The actors are waiting in scene 1.")
   tab.click("Carry on")
   expect tab.texts(css(".open .title")) == ["Edith’s milk racket"]
+  expect tab.address() == "/?so-far=2b"
 }
 
 test "a damaged link says so, and a new show can still go on" {
@@ -58,7 +60,7 @@ test "a rerun that's left alone lights every sign, on ad-libs and callbacks too"
   set_time_limit(120s)
 
   // Every line has a sign, and it's never the same as the one before.
-  link = "/?signs={"lgasb".repeat(10).first_bytes(49)}"
+  link = "/?signs={each("", "2")}{"lgasb".repeat(10).first_bytes(49)}"
   tab = open_tab(link)
   transcript = tab.texts(css(".paper p"))
   expect tab.count(css(".paper .covered")) == 49 and tab.count(css(".paper small")) == 26
@@ -71,7 +73,8 @@ test "a rerun that's left alone lights every sign, on ad-libs and callbacks too"
 test "a rerun is the show that was shared, whatever its viewer does" {
   set_time_limit(120s)
   (seed, eagerness) = each((u32(1), u8(40)), (2, 130), (3, 220))
-  link = "/?signs={recording.record(performed(drawn_signs(seed, eagerness)))}"
+  rules = each(Rules.separate, :building)
+  link = "/?signs={recording.record(performed(drawn_signs(seed, eagerness), rules))}"
   tab = open_tab(link)
   transcript = tab.texts(css(".paper p"))
   tab.click("Watch the rerun")

@@ -1,6 +1,7 @@
-// The signs decide everything else about a show, so a recording is just one letter for each line.
+// The rules and the signs decide everything else about a show, so a recording is just a mark for
+// its rules, and one letter for each line.
 import ./play/saturday
-import ./show { Show }
+import ./show { Rules, Show }
 import ./signs { Sign }
 
 // Messaging apps tend to drop or rewrite punctuation at the end of a link, so this is a letter too.
@@ -13,24 +14,48 @@ fn letter(sign: Sign?) -> u8 {
   sign.map(lit => lit.name[0]) else no_sign
 }
 
-pub fn record(show: Show) -> Text {
-  claim result.bytes == show.lines.map(line => letter(line.sign()))
+// The mark comes first, so that a new link that's cut short can't pass for an old one.
+table mark(rules: Rules) -> Str {
+  :separate => ""
+  :building => "2"
+}
 
-  show.lines.map(line => letter(line.sign())).utf8_lossy()
+// Whether the code has the mark for this show's rules, and then the letter for each line's sign.
+spec fn describes(code: Str, show: Show) -> Bool {
+  start = if show.rules == :building { 1 } else { 0 }
+  code.size == start + show.lines.size
+    and (code[0] == '2') == (show.rules == :building)
+    and every at, line in show.lines { code[start + at] == letter(line.sign()) }
+}
+
+pub fn record(show: Show) -> Text {
+  claim describes(result, show)
+
+  mark(show.rules) + show.lines.map(line => letter(line.sign())).utf8_lossy()
 }
 
 // The show as it stood when this was recorded, with its last line still on air.
 pub fn resume(code: Str) -> Show? {
+  claim if result is some(shown) {
+    not shown.is_over and shown.script == saturday.cues and describes(code, shown)
+  }
+
+  letters = code.strip_prefix(mark(:building)) else return follow(code, :separate)
+  follow(letters, :building)
+}
+
+fn follow(code: Str, rules: Rules) -> Show? {
   // The show is of this play, and each line has just the sign that its letter names.
   claim if result is some(shown) {
     not shown.is_over
       and shown.script == saturday.cues
+      and shown.rules == rules
       and shown.lines.size == code.size
       and every at, line in shown.lines { code[at] == letter(line.sign()) }
   }
 
   if code.is_empty() { return none }
-  var show = Show(saturday.cues)
+  var show = Show(saturday.cues, rules)
   for done, written in code.bytes {
     invariant not show.is_over and show.lines.size == max(done, 1)
     invariant done > 0 or show.last_line().meaning is none
@@ -50,10 +75,7 @@ pub fn resume(code: Str) -> Show? {
 pub fn replay(code: Str) -> Show? {
   // The show is a finished one of this play, and each line has just the sign that its letter names.
   claim if result is some(shown) {
-    shown.is_over
-      and shown.script == saturday.cues
-      and shown.lines.size == code.size
-      and every at, line in shown.lines { code[at] == letter(line.sign()) }
+    shown.is_over and shown.script == saturday.cues and describes(code, shown)
   }
 
   var show = try resume(code)

@@ -3,8 +3,8 @@ import sha256 { Sha256 }
 import ./rehearsal { drawn_signs, performed }
 import ./transcript
 
-test "any show can be played back from its recording" (signs: List<Sign?>) {
-  var show = Show(saturday.cues)
+test "any show can be played back from its recording" (signs: List<Sign?>, rules: Rules) {
+  var show = Show(saturday.cues, rules)
   while not show.is_over {
     if signs.get(show.lines.size - 1) is some(some(sign)) { expect show.light(sign) }
     show.advance()
@@ -18,16 +18,21 @@ test "any show can be played back from its recording" (signs: List<Sign?>) {
 test "a busy show's code plays it back, but not with a letter more or less" (
   seed: u32,
   eagerness: u8,
+  rules: Rules,
 ) {
-  show = performed(drawn_signs(seed, eagerness))
+  show = performed(drawn_signs(seed, eagerness), rules)
   code = record(show)
   expect replay(code) == show
   expect replay(code + "g") is none and replay(code.first_bytes(code.size - 1)) is none
 }
 
-test "a show can be resumed from any line, before or after its sign" (seed: u32, eagerness: u8) {
+test "a show can be resumed from any line, before or after its sign" (
+  seed: u32,
+  eagerness: u8,
+  rules: Rules,
+) {
   signs = drawn_signs(seed, eagerness)
-  var show = Show(saturday.cues)
+  var show = Show(saturday.cues, rules)
   while not show.is_over {
     expect resume(record(show)) == show
     if signs[show.lines.size - 1] is some(sign) {
@@ -40,6 +45,8 @@ test "a show can be resumed from any line, before or after its sign" (seed: u32,
 }
 
 expect resume(each("", "x", "gox", "é", "o".repeat(24))) is none
+expect resume(each("2", "22g", "g2", "3g", "2" + "o".repeat(24))) is none
+expect resume("go")?.rules == :separate and resume("2go")?.rules == :building
 
 test "a code that's too short, too long or mistyped is refused" {
   expect replay("o".repeat(23))?.lines.size == 23
@@ -71,7 +78,7 @@ test "a link that has been shared still opens the same show" {
 test "links from before a sign could build on a thread give the same transcripts, word for word" {
   var digest = Sha256(), payoffs = Set<Text>()
   for seed in 0..512 {
-    code = record(performed(drawn_signs(u32(seed), u8(seed / 2))))
+    code = record(performed(drawn_signs(u32(seed), u8(seed / 2)), :separate))
     show = replay(code) else panic("the link was refused")
     digest.add("{code}\n{transcript.text(show)}")
     for line in show.lines {

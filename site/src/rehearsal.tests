@@ -1,7 +1,7 @@
 // Whole performances of the real play, for tests that try many.
 import random
 import ./play/saturday
-import ./show { Show }
+import ./show { Rules, Show }
 import ./signs { Sign }
 
 // Each line of the longest show gets a sign with a chance of `eagerness` in 255.
@@ -14,8 +14,8 @@ pub fn drawn_signs(seed: u32, eagerness: u8) -> List<Sign?> {
   })
 }
 
-pub fn performed(signs: [Sign?]) -> Show {
-  var performance = Show(saturday.cues)
+pub fn performed(signs: [Sign?], rules: Rules = :building) -> Show {
+  var performance = Show(saturday.cues, rules)
   while not performance.is_over {
     if signs[performance.lines.size - 1] is some(sign) { expect performance.light(sign) }
     performance.advance()

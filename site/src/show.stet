@@ -4,6 +4,10 @@ import ./script { Cue, Scene, Script, Speech, Twist, ad_lib_limit, next_scene }
 import ./signs { Sign }
 import ./stock
 
+// A sign on one of a thread's own lines is `building` on that thread. In links that were shared
+// before that, it opens a `separate` one.
+pub type Rules = separate | building
+
 pub data Meaning { sign: Sign, twist: Twist, is_stock: Bool }
 
 // Giving a line a meaning opens a thread, which is known by that line's position. An ad-lib is a
@@ -63,6 +67,7 @@ spec fn Line.follows(self, cue: Cue) -> Bool {
 // `place` is the position in the script of the last scripted line that was said.
 pub type Show {
   pub readonly script: Script,
+  pub readonly rules: Rules,
   pub readonly place: Int,
   pub readonly lines: List<Line>,
   pub readonly is_over: Bool,
@@ -124,6 +129,8 @@ pub type Show {
       @lines[at] == Line { ..line, meaning: line.meaning else @lines[at].meaning }
     }
   }
+  // A show keeps the rules that it began with.
+  claim every method { @rules == old @rules }
   // Once the next line has been said, it's too late to give a line a meaning.
   claim every method {
     every at in 0..old @lines.size - 1 { @lines[at] == (old @lines)[at] }
@@ -134,14 +141,17 @@ pub type Show {
   }
 
 // A show begins with its first line.
-pub fn Show.new(script: Script) -> Show {
-  claim result.script == script and result.place == 0 and not result.is_over
+pub fn Show.new(script: Script, rules: Rules = :building) -> Show {
+  claim result.script == script
+    and result.rules == rules
+    and result.place == 0
+    and not result.is_over
   claim result.lines is [first]
     and first.follows(script[0])
     and first.speech == script[0].speech
     and first.meaning is none
 
-  Show { script, place: 0, lines: [scripted(script[0], none)], is_over: false }
+  Show { script, rules, place: 0, lines: [scripted(script[0], none)], is_over: false }
 }
 
 fn scripted(cue: Cue, earlier: Sign?) -> Line {
