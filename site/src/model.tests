@@ -66,8 +66,12 @@ fn Model.say_cue(edit self, cue: Cue) {
 
   match cue.part {
     :fresh(twists) => @say(line, written: twists)
-    :callback(wordings) => {
-      if @meanings.get(cue.topic) is some(sign) { line.speech.words = wordings.get(sign) }
+    :callback(wordings, details) => {
+      if @meanings.get(cue.topic) is some(sign) {
+        line.speech.words = wordings.get(sign)
+        line.speech.detail = details.get(sign)
+      }
+
       @say(line)
     }
   }

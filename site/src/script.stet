@@ -18,18 +18,31 @@ pub table next_scene(scene: Scene) -> Scene {
   else     => :parlour
 }
 
-pub data Speech { speaker: Role, listener: Role, words: Text }
+// Each of a thread's own lines has a detail: something particular in its words, such as "the calf
+// in the attic", for its speaker to pick up if it gets a sign.
+pub data Speech { speaker: Role, listener: Role, words: Text, detail: Text = "" }
 
-pub fn say(speaker: Role, listener: Role, words: Str) -> Speech {
-  Speech { speaker, listener, words }
+pub fn say(speaker: Role, listener: Role, words: Str, detail: Str = "") -> Speech {
+  Speech { speaker, listener, words, detail }
 }
 
 // What the actors make of a line that gets a reaction. Its speaker carries straight on with the
 // cover. The turn, if there is one, and the payoff are lines of their own, which have to wait.
-pub data Twist { title: Text, cover: Text, turn: Speech? = none, payoff: Speech }
+pub data Twist {
+  title: Text,
+  cover: Text,
+
+  // This is the cover's, and anyone may say it. A twist that goes straight to its payoff needs
+  // none.
+  detail: Text = "",
+  turn: Speech? = none,
+  payoff: Speech,
+}
 
 // A line either brings up a new topic, or goes back to one in words that depend on what it meant.
-pub type Part = fresh(twists: BySign<Twist>) | callback(wordings: BySign<Text>)
+pub type Part =
+  | fresh(twists: BySign<Twist>)
+  | callback(wordings: BySign<Text>, details: BySign<Text>)
 
 // A line of the script. `on_stage` is who is there once its direction has been followed.
 pub data Cue {
@@ -44,16 +57,15 @@ pub data Cue {
 // The line as it's spoken, given the sign that its topic got earlier in the play.
 pub fn Cue.spoken(self, earlier: Sign?) -> Speech {
   claim result.speaker == @speech.speaker and result.listener == @speech.listener
-  claim result.words
-    == (if @part is :callback(by_sign) and earlier is some(lit) {
-      by_sign.get(lit)
-    } else {
-      @speech.words
-    })
+  claim if @part is :callback(by_sign, detail_by_sign) and earlier is some(lit) {
+    result.words == by_sign.get(lit) and result.detail == detail_by_sign.get(lit)
+  } else {
+    result == @speech
+  }
 
-  :callback(wordings) = @part else return @speech
+  :callback(wordings, details) = @part else return @speech
   sign = earlier else return @speech
-  Speech { ..@speech, words: wordings.get(sign) }
+  Speech { ..@speech, words: wordings.get(sign), detail: details.get(sign) }
 }
 
 // With everyone there for the last line, no thread can be left waiting for somebody.

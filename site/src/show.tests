@@ -28,7 +28,7 @@ fn sketch() -> Show {
     cue(:kitchen, [:edith, :walter], "milk", fresh("milk", :june)),
     cue(:kitchen, [:edith, :walter], "shed", fresh("shed", :walter)),
     cue(:kitchen, [:edith, :walter, :june], "clock", fresh("clock", :june)),
-    cue(:garden, [:edith, :walter], "milk", :callback(wordings)),
+    cue(:garden, [:edith, :walter], "milk", :callback(wordings, details: wordings)),
     cue(:parlour, Role.all, "kettle", fresh("kettle", :vera)),
   ])
 }

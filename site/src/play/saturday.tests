@@ -6,13 +6,13 @@ test "each topic is brought up once, and a callback comes in a later scene" {
     earlier = cues[..i].filter(other => other.topic == cue.topic)
     match cue.part {
       :fresh(_) => expect earlier.is_empty()
-      :callback(_) => expect earlier.size == 1 and earlier[0].scene.number < cue.scene.number
+      :callback(..) => expect earlier.size == 1 and earlier[0].scene.number < cue.scene.number
     }
   }
 }
 
 test "six lines go back to a topic, in different words for each sign and for none" {
-  callbacks = cues.filter(cue => cue.part is :callback(_))
+  callbacks = cues.filter(cue => cue.part is :callback(..))
   expect callbacks.size == 6
   for cue in callbacks {
     wordings = Sign.all.map(sign => cue.spoken(sign).words) + [cue.spoken(none).words]
