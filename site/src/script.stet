@@ -37,6 +37,9 @@ pub data Twist {
   detail: Text = "",
   turn: Speech? = none,
   payoff: Speech,
+
+  // If the payoff gets a laugh, its speaker carries straight on with this. A stock twist has none.
+  topper: Text? = none,
 }
 
 // A line either brings up a new topic, or goes back to one in words that depend on what it meant.

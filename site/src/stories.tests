@@ -84,3 +84,11 @@ test "no two lines have the same detail" {
   details = (written_stories() + stock_stories()).flat_map(story => story.details())
   expect Set.of(details.map(((detail, _)) => copy detail)).size == details.size
 }
+
+test "each topper picks up something from its own story" {
+  for story in written_stories() {
+    Twist { cover, turn, payoff, topper, .. } = story.twist
+    expect topper is some(words)
+      and story.picks_up(words, "{cover} {turn?.words else ""} {payoff.words}")
+  }
+}

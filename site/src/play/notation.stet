@@ -15,14 +15,28 @@ fn role(name: Str) -> Role {
 
 // The details are the cover's, the turn's and the payoff's. With no turn, there's just the
 // payoff's.
-pub fn twist(title: Str, cover: Str, turn: Str? = none, payoff: Str, details: [Str]) -> Twist {
+pub fn twist(
+  title: Str,
+  cover: Str,
+  turn: Str? = none,
+  payoff: Str,
+  topper: Str,
+  details: [Str],
+) -> Twist {
   turned = turn else {
     [only] = details else panic("a twist with no turn has one detail")
-    return Twist { title, cover, payoff: say(payoff, only) }
+    return Twist { title, cover, payoff: say(payoff, only), topper }
   }
 
   [first, second, third] = details else panic("a twist with a turn has three details")
-  Twist { title, cover, detail: first, turn: say(turned, second), payoff: say(payoff, third) }
+  Twist {
+    title,
+    cover,
+    detail: first,
+    turn: say(turned, second),
+    payoff: say(payoff, third),
+    topper,
+  }
 }
 
 expect say("June to Vera: Go to bed: now.")

@@ -16,6 +16,7 @@ pub fn proofread(cues: [Cue]) {
       expect twist.cover.char_count() <= longest_line
       if twist.turn is some(turn) { proofread_speech(turn) }
       proofread_speech(twist.payoff)
+      expect twist.topper is some(topper) and topper.char_count() <= longest_line
     }
   }
 }

@@ -27,6 +27,7 @@ test "no two twists share a title or a line" {
     for sign in Sign.all {
       twist = twists.get(sign)
       written.extend([twist.title, twist.cover, twist.payoff.words])
+      written.push(twist.topper else panic("a written payoff has a topper"))
       if twist.turn is some(turn) { written.push(turn.words) }
     }
   }
