@@ -47,12 +47,11 @@ tested claim if @original is some(original) {
     and @performance.lines[..finished] == original.lines[..finished]
 }
 
-// The credits are up just when the show is over, and the actors only react to a line with a
-// meaning.
+// The credits are up just when the show is over, and the actors only react to a line with a sign.
 tested claim (@phase == :credits) == @performance.is_over
 
 tested claim if @phase != :credits {
-  (@phase is :reaction | :cover | :settling) == (@performance.last_line().meaning is not none)
+  (@phase is :reaction | :cover | :settling) == (@performance.last_line().sign() is not none)
 }
 
 // The address always has the signs of the show so far, or of the one that's being rerun.
@@ -78,7 +77,7 @@ pub fn start() {
 
 pub fn carry_on() {
   go_on_air(@unfinished else return)
-  if @line.meaning is none { begin_line() } else { @phase = :cover }
+  if @line.sign() is none { begin_line() } else { @phase = :cover }
 }
 
 pub fn start_rerun() {
@@ -228,7 +227,7 @@ task keep_time {
     :line => await speak(@line.speech.words)
     :pause => await sleep(if @takes_sign { sign_time } else { settling_time })
     :reaction => await sleep(reaction_time)
-    :cover => await speak(@line.meaning?.twist.cover else panic("only a lit line is covered"))
+    :cover => await speak(@line.cover() else panic("only a lit line is covered"))
     :settling => await sleep(settling_time)
   }
 

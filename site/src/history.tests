@@ -86,12 +86,11 @@ fn Visit.check(self) {
   show = @show()
   if show.is_over {
     expect @tab.count(css(".paper .speech")) == show.lines.size
-    expect @tab.texts(css(".paper .covered")) == show.lines
-      .filter_map(line => line.meaning)
-      .map(it => "{it.sign.reaction} {it.twist.cover}")
+    expect @tab.texts(css(".paper .covered"))
+      == show.lines.filter_map(line => "{(try line.sign()).reaction} {try line.cover()}")
   } else {
     expect words(@tab) == show.last_line().speech.words
-    expect cover(@tab) == (show.last_line().meaning?.twist.cover else "")
+    expect cover(@tab) == (show.last_line().cover() else "")
     expect @tab.texts(css(".open .title, .paid li"))
       == (threads.unresolved(show) + threads.paid_off(show)).map(it => it.meaning.twist.title)
   }

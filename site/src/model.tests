@@ -1,11 +1,13 @@
 // Compares whole performances of the real play with a plain model, which keeps a queue of what's
-// owed where the rules count back through the lines. It's given only the signs.
+// owed where the rules count back through the lines. It's given only the signs, and
+// which rules to follow.
 import random
 import ./cast { Role }
+import ./patterns
 import ./play/saturday
 import ./rehearsal { drawn_signs, performed }
 import ./script { Cue, Speech, Twist }
-import ./show { Line, Meaning, Show }
+import ./show { LaterSign, Line, Meaning, Rules, Show }
 import ./signs { BySign, Sign }
 import ./stock
 import ./threads
@@ -15,10 +17,12 @@ data Debt { opened_at: Int, title: Text, topic: Text, owed: List<Owed> }
 
 data Model {
   signs: List<Sign?>,
+  rules: Rules,
   said: List<Line> = [],
   debts: List<Debt> = [],
-  meanings: Map<Text, Sign> = Map(),
+  opened_topics: Map<Text, (Int, Sign)> = Map(),
   stock_used: Map<Sign, Int> = Map(),
+  answers_used: Map<Sign, Int> = Map(),
 }
 
 fn Model.owe(edit self, line: Line, twist: Twist) {
@@ -36,15 +40,30 @@ fn is_playable(owed: Owed, cue: Cue) -> Bool {
   owed.from_scene <= cue.scene.number and needed.all(role => cue.on_stage.has(role))
 }
 
-// `written` has the script's twists for the line, if it brings up a topic.
-fn Model.say(edit self, line: Line, written: BySign<Twist>? = none) {
+fn Model.build(edit self, line: Line, sign: Sign, thread: Int) {
+  opening = copy @said[thread].meaning else panic("a thread has a meaning")
+  is_payoff = line.answers is not none and @debts.all(debt => debt.opened_at != thread)
+  answer = if sign == :laugh and is_payoff and not opening.is_stock {
+    opening.twist.topper else panic("a written payoff has a topper")
+  } else {
+    patterns.answer(sign, line.speech.detail, @answers_used.get(sign) else 0)
+  }
+
+  @answers_used.get_or_insert(sign, 0) += 1
+  @said.push(Line { ..line, later: LaterSign { sign, thread, answer } })
+}
+
+// `written` has the script's twists for the line, if it brings up a topic. `owner` is the thread
+// whose own line it is.
+fn Model.say(edit self, line: Line, written: BySign<Twist>? = none, owner: Int? = none) {
   sign = @signs[@said.size] else {
     @said.push(line)
     return
   }
 
+  if @rules == :building and owner is some(thread) { return @build(line, sign, thread) }
   meaning = if written is some(twists) {
-    @meanings[line.topic] = sign
+    @opened_topics[line.topic] = (@said.size, sign)
     Meaning { sign, twist: twists.get(sign), is_stock: false }
   } else {
     used = @stock_used.get(sign) else 0
@@ -67,18 +86,16 @@ fn Model.say_cue(edit self, cue: Cue) {
   match cue.part {
     :fresh(twists) => @say(line, written: twists)
     :callback(wordings, details) => {
-      if @meanings.get(cue.topic) is some(sign) {
-        line.speech.words = wordings.get(sign)
-        line.speech.detail = details.get(sign)
-      }
-
-      @say(line)
+      (thread, sign) = copy @opened_topics.get(cue.topic) else return @say(line)
+      line.speech.words = wordings.get(sign)
+      line.speech.detail = details.get(sign)
+      @say(line, owner: thread)
     }
   }
 }
 
-fn modeled(signs: [Sign?]) -> Model {
-  var model = Model { signs }, ad_libs = 0
+fn modeled(signs: [Sign?], rules: Rules) -> Model {
+  var model = Model { signs, rules }, ad_libs = 0
   for cue in saturday.cues {
     model.say_cue(cue)
     while ad_libs < [5, 14, 26][cue.scene.number - 1] {
@@ -86,7 +103,7 @@ fn modeled(signs: [Sign?]) -> Model {
       speech = model.debts[oldest].owed.remove(0).speech
       Debt { opened_at, topic, .. } = copy model.debts[oldest]
       model.debts.retain(debt => not debt.owed.is_empty())
-      model.say(Line { scene: cue.scene, topic, speech, answers: opened_at })
+      model.say(Line { scene: cue.scene, topic, speech, answers: opened_at }, owner: opened_at)
       ad_libs += 1
     }
   }
@@ -97,17 +114,18 @@ fn modeled(signs: [Sign?]) -> Model {
 test "the actors say what the model says, and leave the same loose ends" (
   seed: u32,
   eagerness: u8,
+  rules: Rules,
 ) {
   signs = drawn_signs(seed, eagerness)
-  (real, model) = (performed(signs), modeled(signs))
+  (real, model) = (performed(signs, rules), modeled(signs, rules))
   expect real.lines == model.said
   expect threads.unresolved(real).map(thread => thread.meaning.twist.title)
     == model.debts.map(debt => debt.title)
   expect threads.lines_owed(real) == model.debts.sum(debt => debt.owed.size)
 }
 
-test "the board's figures foretell the ending" (seed: u32, signed_lines: u8) {
-  var performance = Show(saturday.cues), dice = random.new(seed)
+test "the board's figures foretell the ending" (seed: u32, signed_lines: u8, rules: Rules) {
+  var performance = Show(saturday.cues, rules), dice = random.new(seed)
   for _ in 0..Int(signed_lines) % 40 {
     _ = performance.light(Sign.all[dice.below(5)])
     performance.advance()

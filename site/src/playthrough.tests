@@ -32,10 +32,10 @@ fn check_line(tab: BrowserTab, show: Show) {
 }
 
 fn check_cover(tab: BrowserTab, line: Line) {
-  meaning = line.meaning else panic("the line was lit")
-  expect cover(tab) == meaning.twist.cover and tab.texts(css(".lit .lamp")) == [meaning.sign.label]
-  expect last_heard() == :speech(line.speech.speaker, meaning.twist.cover, meaning.sign)
-  expect tab.count(css(".actor-{line.speech.speaker.name} .mark-{meaning.sign.name}")) == 1
+  (some(sign), some(said)) = (line.sign(), line.cover()) else panic("the line was lit")
+  expect cover(tab) == said and tab.texts(css(".lit .lamp")) == [sign.label]
+  expect last_heard() == :speech(line.speech.speaker, said, sign)
+  expect tab.count(css(".actor-{line.speech.speaker.name} .mark-{sign.name}")) == 1
 }
 
 fn check_board(tab: BrowserTab, show: Show) {
@@ -74,9 +74,9 @@ fn check_transcript(tab: BrowserTab, show: Show) {
     (name, said) = (line.speech.speaker.called, line.speech.words)
     shown.push(if line.answers is none { "{name} {said}" } else { "{name} {said} ad lib" })
     var paragraph = "{name.upper_ascii()}: {said}"
-    if line.meaning is some(meaning) {
-      shown.push("{meaning.sign.reaction} {meaning.twist.cover}")
-      paragraph.add(" [{meaning.sign.reaction.upper_ascii()}] {meaning.twist.cover}")
+    if line.sign() is some(sign) and line.cover() is some(covered) {
+      shown.push("{sign.reaction} {covered}")
+      paragraph.add(" [{sign.reaction.upper_ascii()}] {covered}")
     }
 
     typed.push(paragraph)

@@ -58,7 +58,7 @@ fn follow(code: Str, rules: Rules) -> Show? {
   var show = Show(saturday.cues, rules)
   for done, written in code.bytes {
     invariant not show.is_over and show.lines.size == max(done, 1)
-    invariant done > 0 or show.last_line().meaning is none
+    invariant done > 0 or show.last_line().sign() is none
     invariant every at in 0..done { code[at] == letter(show.lines[at].sign()) }
 
     if done > 0 { show.advance() }

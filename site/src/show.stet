@@ -1,5 +1,6 @@
 // The rules of a performance: what a sign does to a line, and which line comes next.
 import ./cast { Role }
+import ./patterns
 import ./script { Cue, Scene, Script, Speech, Twist, ad_lib_limit, next_scene }
 import ./signs { Sign }
 import ./stock
@@ -10,8 +11,11 @@ pub type Rules = separate | building
 
 pub data Meaning { sign: Sign, twist: Twist, is_stock: Bool }
 
+// A sign on one of a thread's own lines, and what the line's speaker says to justify it.
+pub data LaterSign { sign: Sign, thread: Int, answer: Text }
+
 // Giving a line a meaning opens a thread, which is known by that line's position. An ad-lib is a
-// line that `answers` a thread.
+// line that `answers` a thread. A line that gets a sign has a `meaning` or a `later`, never both.
 pub data Line {
   scene: Scene,
   direction: Text = "",
@@ -19,6 +23,7 @@ pub data Line {
   speech: Speech,
   answers: Int? = none,
   meaning: Meaning? = none,
+  later: LaterSign? = none,
 }
 
 // A line that the actors owe to a thread, and the first scene in which they may say it.
@@ -57,7 +62,14 @@ pub fn Line.beat_count(self) -> Int {
   if meaning.twist.turn is none { 1 } else { 2 }
 }
 
-pub fn Line.sign(self) -> Sign? { @meaning?.sign }
+pub fn Line.sign(self) -> Sign? { @meaning?.sign else @later?.sign }
+
+// What the speaker carries straight on with, if the line gets a sign.
+pub fn Line.cover(self) -> Text? {
+  claim (result is none) == (@sign() is none)
+
+  @meaning?.twist.cover else @later?.answer
+}
 
 // Whether this is the script's line for that cue, whichever wording it has.
 spec fn Line.follows(self, cue: Cue) -> Bool {
@@ -108,7 +120,7 @@ pub type Show {
       @script.get(earlier.count(other => other.answers is none)) is some(cue)
         and line.follows(cue)
         and line.speech
-          == cue.spoken(earlier.first_where(other => other.topic == cue.topic)?.sign())
+          == cue.spoken(earlier.first_where(other => other.topic == cue.topic)?.meaning?.sign)
     }
   }
   // There's time for 5 ad-libs by the end of scene one, 14 by the end of scene two, and 26 in all.
@@ -117,21 +129,40 @@ pub type Show {
       @lines[..at].count(other => other.answers is not none) < [5, 14, 26][line.scene.number - 1]
     }
   }
+  // A line has one sign at most. A later sign goes to the thread whose own line it's on, and such a
+  // line never opens a thread, except in an old show, which has no later signs.
+  claim every line in @lines { line.meaning is none or line.later is none }
+  claim every at, line in @lines {
+    if line.later is some(later) { @rules == :building and @thread_of(at) == later.thread }
+  }
+  claim every at, line in @lines {
+    if @rules == :building and line.meaning is not none { @thread_of(at) is none }
+  }
   // The credits never cut the script short.
   claim if @is_over { @place == @script.size - 1 }
   // Only the clock can stop the actors from paying everything off.
   claim if @is_over and @lines.size < @script.size + ad_lib_limit {
     every thread in 0..@lines.size { not @is_open(thread) }
   }
-  // No method rewrites the script, unsays a line, or changes a meaning once it's been given.
+  // No method rewrites the script, unsays a line, or changes a sign once it's been given.
   claim every method {
     @script == old @script and @lines.size >= old @lines.size and every at, line in old @lines {
-      @lines[at] == Line { ..line, meaning: line.meaning else @lines[at].meaning }
+      @lines[at] == Line {
+        ..line,
+        meaning: line.meaning else @lines[at].meaning,
+        later: line.later else @lines[at].later,
+      }
+    }
+  }
+  // No method reopens a thread that's been paid off.
+  claim every method {
+    every thread, line in old @lines {
+      if line.meaning is not none and not old @is_open(thread) { not @is_open(thread) }
     }
   }
   // A show keeps the rules that it began with.
   claim every method { @rules == old @rules }
-  // Once the next line has been said, it's too late to give a line a meaning.
+  // Once the next line has been said, it's too late to give a line a sign.
   claim every method {
     every at in 0..old @lines.size - 1 { @lines[at] == (old @lines)[at] }
   }
@@ -149,7 +180,7 @@ pub fn Show.new(script: Script, rules: Rules = :building) -> Show {
   claim result.lines is [first]
     and first.follows(script[0])
     and first.speech == script[0].speech
-    and first.meaning is none
+    and first.sign() is none
 
   Show { script, rules, place: 0, lines: [scripted(script[0], none)], is_over: false }
 }
@@ -179,7 +210,25 @@ pub fn Show.sign_for(self, topic: Str) -> Sign? {
   claim if @lines.all(line => line.topic != topic) { result is none }
 
   first = try @lines.find_where(line => line.topic == topic)
-  @lines[first].sign()
+  @lines[first].meaning?.sign
+}
+
+// A thread's own lines are its ad-libs, and the callback that recalls it.
+pub fn Show.thread_of(self, at: Int) -> Int? {
+  require 0 <= at < @lines.size
+
+  line = @lines[at]
+  if line.answers is some(thread) { return thread }
+  first = try @lines[..at].find_where(other => other.topic == line.topic)
+  if @lines[first].meaning is none { none } else { first }
+}
+
+// The thread that a sign on the last line would go to. With none, it would open its own.
+pub fn Show.thread_on_air(self) -> Int? {
+  claim result == if @rules == :building { @thread_of(@lines.size - 1) } else { none }
+
+  if @rules == :separate { return none }
+  @thread_of(@lines.size - 1)
 }
 
 pub fn Show.beats_played(self, thread: Int) -> Int { @lines.count(line => line.answers == thread) }
@@ -258,17 +307,40 @@ pub fn Show.open_threads(self) -> List<Int> {
   open
 }
 
-// Gives the last line its meaning. Returns false if it has one already, or the show is over.
+// Gives the last line its sign. Returns false if it has one already, or the show is over.
 pub fn Show.light(edit self, sign: Sign) -> Bool {
   spec last = old @lines.size - 1
-  claim result == (not old @is_over and (old @lines)[last].meaning is none)
+  spec host = old @thread_on_air()
+  claim result == (not old @is_over and (old @lines)[last].sign() is none)
   claim if not result { identical(self, old self) }
-  claim if result { @lines[last].sign() == sign and @is_open(last) }
+  claim if result {
+    @lines[last].sign() == sign and @is_open(last) == (host is none)
+  }
+
   claim never panics
 
-  // A scripted line that brings up a topic gets the twist that was written for its sign. Any other
-  // line gets that sign's next stock twist, about its own topic and between its own two actors.
-  claim if result {
+  // A sign on a thread's own line goes to that thread, and no thread opens or closes. A laugh at a
+  // written payoff gets its topper. Any other gets its sign's next pattern, with the line's detail.
+  claim if result and host is some(thread) {
+    twist = @lines[thread].meaning?.twist
+    used = (old @lines).count(line => line.later?.sign == sign)
+    @lines[last].meaning is none
+      and (every at in 0..@lines.size { @is_open(at) == old @is_open(at) })
+      and @lines[last].later is some(later)
+      and later.thread == thread
+      and if sign == :laugh
+          and twist?.payoff == @lines[last].speech
+          and twist?.topper is some(topper) {
+            later.answer == topper
+          } else {
+            later.answer == patterns.answer(sign, @lines[last].speech.detail, used)
+          }
+  }
+
+  // Otherwise, a scripted line that brings up a topic gets the twist that was written for its sign.
+  // Any other gets that sign's next stock twist, about its own topic and between its own two
+  // actors.
+  claim if result and host is none {
     lit = @lines[last]
     if lit.answers is none and @cue().part is :fresh(twists) {
       lit.meaning == Meaning { sign, twist: twists.get(sign), is_stock: false }
@@ -293,11 +365,27 @@ pub fn Show.light(edit self, sign: Sign) -> Bool {
   // No other line is touched, and nothing that was said is unsaid.
   claim @lines.size == old @lines.size and @place == old @place and @is_over == old @is_over
   claim every i in 0..last { identical(@lines[i], (old @lines)[i]) }
-  claim identical(@lines[last], Line { ..(old @lines)[last], meaning: @lines[last].meaning })
+  claim identical(@lines[last], Line {
+    ..(old @lines)[last],
+    meaning: @lines[last].meaning,
+    later: @lines[last].later,
+  })
 
-  if @is_over or @last_line().meaning is not none { return false }
-  @lines[@lines.size - 1].meaning = @meaning_for(sign)
+  if @is_over or @last_line().sign() is not none { return false }
+  if @thread_on_air() is some(thread) {
+    @lines[@lines.size - 1].later = LaterSign { sign, thread, answer: @answer_for(thread, sign) }
+  } else {
+    @lines[@lines.size - 1].meaning = @meaning_for(sign)
+  }
+
   true
+}
+
+fn Show.answer_for(self, thread: Int, sign: Sign) -> Text {
+  speech = @last_line().speech
+  twist = @lines[thread].meaning?.twist else panic("a thread has a meaning")
+  if sign == :laugh and speech == twist.payoff and twist.topper is some(topper) { return topper }
+  patterns.answer(sign, speech.detail, @lines.count(line => line.later?.sign == sign))
 }
 
 fn Show.meaning_for(self, sign: Sign) -> Meaning {
@@ -321,7 +409,7 @@ pub fn Show.advance(edit self) {
   claim every i in 0..before.lines.size { identical(@lines[i], before.lines[i]) }
   claim every line in before.lines { @sign_for(line.topic) == before.sign_for(line.topic) }
   claim if before.is_over { identical(self, before) }
-  claim @is_over or @last_line().meaning is none
+  claim @is_over or @last_line().sign() is none
 
   // The credits roll just when the script is finished and no thread can be played.
   claim @is_over

@@ -22,20 +22,23 @@ fn cue(scene: Scene, on_stage: [Role], topic: Str, part: Part) -> Cue {
 }
 
 // The milk's thread needs June, the shed's needs only Walter, and the clock's needs June too.
-fn sketch() -> Show {
+fn sketch(rules: Rules = :building) -> Show {
   wordings = BySign<Text> { laugh: "funny", gasp: "odd", applaud: "fine", sigh: "sad", boo: "bad" }
-  Show([
-    cue(:kitchen, [:edith, :walter], "milk", fresh("milk", :june)),
-    cue(:kitchen, [:edith, :walter], "shed", fresh("shed", :walter)),
-    cue(:kitchen, [:edith, :walter, :june], "clock", fresh("clock", :june)),
-    cue(:garden, [:edith, :walter], "milk", :callback(wordings, details: wordings)),
-    cue(:parlour, Role.all, "kettle", fresh("kettle", :vera)),
-  ])
+  Show(
+    [
+      cue(:kitchen, [:edith, :walter], "milk", fresh("milk", :june)),
+      cue(:kitchen, [:edith, :walter], "shed", fresh("shed", :walter)),
+      cue(:kitchen, [:edith, :walter, :june], "clock", fresh("clock", :june)),
+      cue(:garden, [:edith, :walter], "milk", :callback(wordings, details: wordings)),
+      cue(:parlour, Role.all, "kettle", fresh("kettle", :vera)),
+    ],
+    rules,
+  )
 }
 
 // Plays the sketch to its end, with one entry of `signs` for each line.
-fn played(signs: [Sign?]) -> Show {
-  var show = sketch()
+fn played(signs: [Sign?], rules: Rules = :building) -> Show {
+  var show = sketch(rules)
   while not show.is_over {
     if signs.get(show.lines.size - 1) is some(some(sign)) { expect show.light(sign) }
     show.advance()
@@ -79,15 +82,15 @@ test "the oldest thread goes first, but one that can't be played holds up no oth
   ]
 }
 
-test "a sign on an ad-lib opens a thread of its own, and leaves its topic's meaning alone" {
-  show = played([:gasp, none, none, :laugh])
+test "in an old show, a sign on an ad-lib opens a thread, and leaves its topic's meaning alone" {
+  show = played([:gasp, none, none, :laugh], :separate)
   expect show.sign_for("milk") == :gasp and words(show).has("odd")
   expect show.lines.filter_map(line => line.answers) == [0, 0, 3]
 }
 
-test "a sign on an ad-lib is paid off with a line about that ad-lib's thread" {
+test "in an old show, a sign on an ad-lib is paid off with a line about that ad-lib's thread" {
   // The milk's turn is the fourth line, and comes after the script's line about the clock.
-  show = played([:gasp, none, none, :laugh])
+  show = played([:gasp, none, none, :laugh], :separate)
   reply = show.lines.first_where(line => line.answers == 3) else panic("it was never paid off")
   expect reply.topic == "milk" and reply.speech.words.contains("your bit about milk")
   expect reply.speech.speaker == :june and reply.speech.listener == :edith
@@ -98,8 +101,8 @@ test "a sign on a callback doesn't give a meaning to a topic that was let pass" 
   expect show.lines[3].meaning?.twist.title == "Edith isn’t sorry" and show.sign_for("milk") is none
 }
 
-test "when time runs out, the credits roll with threads still open" {
-  show = played(List<Sign?>.filled(99, :boo))
+test "when an old show's time runs out, the credits roll with threads still open" {
+  show = played(List<Sign?>.filled(99, :boo), :separate)
   expect show.lines.size == 5 + 26
 
   // The signs asked for 35 lines, so the nine newest threads go without.
@@ -114,8 +117,23 @@ test "nothing can be lit or said once the credits roll" {
 }
 
 test "a sign's first eight stock twists are all different" {
-  show = played(List<Sign?>.filled(99, :laugh))
+  show = played(List<Sign?>.filled(99, :laugh), :separate)
   covers =
     show.lines.filter_map(line => line.meaning).filter(it => it.is_stock).map(it => it.twist.cover)
   expect Set.of(covers[..8]).size == 8 and covers[8] == covers[0]
+}
+
+test "the sign that opened a thread plays it up on each of its own lines, and costs nothing" {
+  // The milk's turn, its callback and its payoff are the fourth, fifth and seventh lines.
+  show = played([:gasp, none, none, :gasp, :gasp, none, :gasp])
+  expect words(show) == words(played([:gasp]))
+  expect show.lines.map(line => line.later?.thread) == [none, none, none, 0, 0, none, 0]
+  expect show.lines.count(line => line.meaning is not none) == 1 and show.open_threads() == []
+}
+
+test "a line keeps the first later sign that it's given" {
+  var show = sketch()
+  expect show.light(:gasp)
+  for _ in 0..3 { show.advance() }
+  expect show.light(:gasp) and not show.light(:boo) and show.last_line().sign() == :gasp
 }

@@ -24,6 +24,13 @@ pub fn on_air() -> BrowserTab {
   tab
 }
 
+// The same, in a show that keeps the rules from before a sign could build on a thread.
+pub fn old_show_on_air() -> BrowserTab {
+  tab = open_tab("/?so-far=o")
+  tab.click("Carry on")
+  tab
+}
+
 pub fn words(tab: BrowserTab) -> Text { tab.texts(css(".words")).join("") }
 
 pub fn cover(tab: BrowserTab) -> Text { tab.texts(css(".caption .cover")).join("") }

@@ -39,8 +39,8 @@ pub fn paid_off(show: Show) -> List<Thread> {
   found
 }
 
-// No sign goes missing from the credits, and none is listed as both paid off and unresolved.
-pub proof fn every_sign_is_credited(show: Show) {
+// No thread goes missing from the credits, and none is listed as both paid off and unresolved.
+pub proof fn every_thread_is_credited(show: Show) {
   claim every at, line in show.lines {
     is_loose = any thread in unresolved(show) { thread.line == at }
     is_paid = any thread in paid_off(show) { thread.line == at }
@@ -106,15 +106,8 @@ pub fn origin(show: Show, at: Int) -> (Link, Thread)? {
     }
   }
 
-  line = show.lines[at]
-  if line.answers is some(opened) {
-    played = show.lines[..at + 1].count(other => other.answers == opened)
-    link: Link = if played == show.lines[opened].beat_count() { :pays_off } else { :picks_up }
-    return (link, try thread_at(show, opened))
-  }
-
-  (
-    :recalls,
-    try thread_at(show, try show.lines[..at].find_where(other => other.topic == line.topic)),
-  )
+  thread = try thread_at(show, try show.thread_of(at))
+  if show.lines[at].answers is none { return (:recalls, thread) }
+  played = show.lines[..at + 1].count(other => other.answers == thread.line)
+  (if played == show.lines[thread.line].beat_count() { :pays_off } else { :picks_up }, thread)
 }

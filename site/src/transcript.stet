@@ -11,27 +11,31 @@ pub fn entries(show: Show) -> List<Entry> {
   // It has every line once, in order.
   claim result.filter(entry => entry is :speech(_)) == show.lines.map(line => Entry.speech(line))
 
-  // A line with a meaning is followed by its own sign and cover, and there are no other reactions.
+  // A line with a sign is followed by its own sign and cover, and there are no other reactions.
   claim every at, entry in result {
     if entry is :speech(line) and line.meaning is some(meaning) {
       result.get(at + 1) == Entry.reaction(meaning.sign, meaning.twist.cover)
+    } else if entry is :speech(line) and line.later is some(later) {
+      result.get(at + 1) == Entry.reaction(later.sign, later.answer)
     }
   }
 
   claim result.count(entry => entry is :reaction(..))
-    == show.lines.count(line => line.meaning is not none)
+    == show.lines.count(line => line.sign() is not none)
 
   var found = List<Entry>()
   for i, line in show.lines {
     invariant found.filter(entry => entry is :speech(_))
       == show.lines[..i].map(said => Entry.speech(said))
     invariant found.count(entry => entry is :reaction(..))
-      == show.lines[..i].count(said => said.meaning is not none)
+      == show.lines[..i].count(said => said.sign() is not none)
 
     if i == 0 or show.lines[i - 1].scene != line.scene { found.push(:heading(line.scene)) }
     if not line.direction.is_empty() { found.push(:direction(line.direction)) }
     found.push(:speech(line))
-    if line.meaning is some(meaning) { found.push(:reaction(meaning.sign, meaning.twist.cover)) }
+    if line.sign() is some(sign) and line.cover() is some(cover) {
+      found.push(:reaction(sign, cover))
+    }
   }
 
   found

@@ -6,6 +6,6 @@ test "the real Web Audio plays every kind of sound without an error" with test_t
   tab = on_air()
   tab.click("Mute")
   tab.click("Mute")
-  perform(tab, "12345")
+  perform(tab, "123---4-5")
   expect tab.count(css(".resolved li")) == 5 and tab.count(role(:alert)) == 0
 }

@@ -28,8 +28,9 @@ pub fn faces_left(role: Role, line: Line) -> Bool {
 // The signs that this actor's lines have had. Each adds something to their costume, for good.
 pub fn reputation(role: Role, lines: [Line]) -> List<Sign> {
   claim every sign: Sign {
-    result.has(sign)
-      == any line in lines { line.speech.speaker == role and line.meaning?.sign == sign }
+    result.has(sign) == any line in lines {
+      line.speech.speaker == role and (line.meaning?.sign else line.later?.sign) == sign
+    }
   }
 
   Sign.all.filter(sign => lines.any(line => line.speech.speaker == role and line.sign() == sign))

@@ -1,6 +1,6 @@
 import test_tabs { BrowserTab, css }
 import ../sound/loudspeaker { Loudspeaker }
-import ../studio { Silence, fill_the_slot, light, on_air, skip_to }
+import ../studio { Silence, fill_the_slot, light, old_show_on_air, on_air, skip_to }
 
 with test_tabs, Loudspeaker = Silence {}
 
@@ -60,8 +60,8 @@ test "a thread's title is kept back until the actor has thought of something" {
   expect titles(tab) == ["Edith and the milkman"]
 }
 
-test "the board says when the actors can no longer catch up" {
-  tab = on_air()
+test "the board says when the actors in an old show can no longer catch up" {
+  tab = old_show_on_air()
   for _ in 0..12 {
     light(tab, "Laugh")
     tab.click("Next")

@@ -47,21 +47,22 @@ view Spoken(line: Line) {
     if not line.direction.is_empty() { <i class="direction">{line.direction}</i> }
     if broadcast.origin is some((link, thread)) {
       <span class="origin tint-{thread.meaning.sign.name}">
-        "{link.verb}: {thread.meaning.twist.title}"
+        "{if line.later is none { link.verb } else { "Playing up" }}: {thread.meaning.twist.title}"
       </span>
     }
   </p>
   <p class="words" class.earlier={@is_covering}>
     <Words text={line.speech.words} is_speaking={broadcast.phase == :line}/>
   </p>
-  if line.meaning is some(meaning) {
+  if line.sign() is some(sign) and line.cover() is some(cover) {
     if @is_covering {
-      <p class="cover tint-{meaning.sign.name}">
-        <Words text={meaning.twist.cover} is_speaking={broadcast.phase == :cover}/>
+      <p class="cover tint-{sign.name}">
+        <Words text={cover} is_speaking={broadcast.phase == :cover}/>
       </p>
     } else {
-      <p class="reaction tint-{meaning.sign.name}">
-        "{meaning.sign.reaction}. So that was {meaning.sign.meaning}…"
+      <p class="reaction tint-{sign.name}">
+        "{sign.reaction}. "
+        if line.later is none { "So that was {sign.meaning}…" } else { "That plays the thread up…" }
       </p>
     }
   } else {

@@ -1,6 +1,6 @@
-import test_tabs { css, wait }
+import test_tabs { css, open_tab, wait }
 import ../sound/loudspeaker { Loudspeaker }
-import ../studio { Silence, fill_the_slot, light, on_air, perform, skip_to, words }
+import ../studio { Silence, fill_the_slot, light, old_show_on_air, on_air, perform, skip_to, words }
 
 with test_tabs, Loudspeaker = Silence {}
 
@@ -16,11 +16,8 @@ test "a show that's left alone reaches its credits, with nothing to resolve" {
 test "the credits name what was paid off, and what each actor became" {
   tab = on_air()
   perform(tab, "25--2")
-  expect tab.texts(css(".resolved li")) == [
-    "The vanishing milk a clue",
-    "The confiscated footballs an outrage",
-    "June knows too much a clue",
-  ]
+  expect tab.texts(css(".resolved li"))
+    == ["The vanishing milk a clue", "The confiscated footballs an outrage"]
 
   expect tab.texts(css(".cast li")) == [
     "Edith the suspect",
@@ -31,7 +28,7 @@ test "the credits name what was paid off, and what each actor became" {
   ]
 
   expect tab.texts(css(".review h2")) == ["Nation grips its antimacassars"]
-  expect tab.texts(css(".verdict")) == ["3 threads paid off, and not one left hanging."]
+  expect tab.texts(css(".verdict")) == ["2 threads paid off, and not one left hanging."]
   expect tab.texts(css(".stars")) == ["★★☆☆☆"]
 }
 
@@ -57,8 +54,8 @@ test "a tie between signs leaves the critic unsure, and an actor can be several 
   expect tab.texts(css(".cast li"))[1] == "Walter the comic and villain"
 }
 
-test "every sign that was lit is in the credits, as paid off or as unresolved" {
-  tab = on_air()
+test "every sign that was lit in an old show is in the credits, as paid off or as unresolved" {
+  tab = old_show_on_air()
   perform(tab, "5".repeat(49))
   unresolved = tab.texts(css(".unresolved b"))
   expect unresolved.size + tab.count(css(".resolved li")) == 49
@@ -97,4 +94,12 @@ test "one sign too many is listed as unresolved, and costs a star" {
     "14 threads paid off, and 1 left hanging. The switchboard is jammed.",
     "Five stars takes 12 payoffs and no loose ends.",
   ]
+}
+
+test "later signs count for the billing and the headline" {
+  // The laughs are at June's turn and Vera's payoff.
+  tab = open_tab("/?signs=2goolooooooooloooooooooooo")
+  expect tab.texts(css(".review h2")) == ["Kitchen-sink drama is comedy of the year"]
+  expect tab.texts(css(".cast i"))
+    == ["the suspect", "the father", "the comic", "her young man", "the comic"]
 }
