@@ -16,6 +16,20 @@ pub fn answer(sign: Sign, detail: Str, used: Size) -> Text {
   patterns[used % patterns.size]
 }
 
+// What the listener says back, to square a sign with the `first` one that the thread had. The
+// detail is from that one's cover. `used` is how many threads this sign has complicated.
+pub fn reply(sign: Sign, first: Sign, detail: Str, used: Size) -> Text {
+  patterns = match sign {
+    :laugh => laughing_replies(first, detail)
+    :gasp => gasping_replies(first, detail)
+    :applaud => applauding_replies(first, detail)
+    :sigh => sighing_replies(first, detail)
+    :boo => booing_replies(first, detail)
+  }
+
+  patterns[used % patterns.size]
+}
+
 fn laughing_answers(detail: Str) -> List<Text> {
   [
     "I’m sorry, I can’t keep a straight face. I was all right until I got to {detail}.",
@@ -83,5 +97,75 @@ fn booing_answers(detail: Str) -> List<Text> {
     "It’ll cost you half a crown to keep me quiet about {detail}. Weekly.",
     "I’ve told the whole chip shop about {detail}. I did your voice. Unkindly.",
     "I could have broken it gently about {detail}. But where’s the fun in that?",
+  ]
+}
+
+fn laughing_replies(first: Sign, detail: Str) -> List<Text> {
+  [
+    "All right, it’s funny. But I still say there’s something {first.quality} about {detail}.",
+    "How can I go on {first.attitude} {detail}, if you make me giggle? I’ll do it in shifts.",
+    "Let’s say that the affair of {detail} is {first.meaning} in a false nose.",
+    "Trust you to find the funny side of {detail}. I’ll look after the {first.quality} side.",
+    "So we’ve {first.meaning} in {detail}, and a good laugh thrown in. That’s value.",
+    "I find that I can chuckle while I’m {first.attitude} {detail}. It comes out as a snort.",
+    "That’s the trouble with {detail}. The more {first.quality} it all gets, the more I laugh.",
+    "I’ll laugh with you until six. After that, I go back to {first.attitude} {detail}.",
+    "Only you could take {first.meaning} like {detail}, and slip a whoopee cushion under it.",
+  ]
+}
+
+fn gasping_replies(first: Sign, detail: Str) -> List<Text> {
+  [
+    "So all the while I was {first.attitude} {detail}, I was looking straight at the evidence!",
+    "Something as {first.quality} as {detail} makes the perfect disguise. Who would suspect?",
+    "Then we must go on {first.attitude} {detail}, as if we’d noticed nothing. Act naturally.",
+    "I still call the affair of {detail} {first.meaning}. But I shall dust it for prints.",
+    "A thing can be {first.quality} and fishy at once. From now on, I’m watching {detail}.",
+    "I always felt there was something {first.quality} about {detail}. Now I’m bolting my door.",
+    "So behind {first.meaning} like {detail}, there’s a mystery. I’ll fetch my torch.",
+    "I’ve told a constable about {detail}. He says it’s {first.quality}, and don’t leave town.",
+    "You’ve made my blood run cold. I shall be {first.attitude} {detail} with the light on.",
+  ]
+}
+
+fn applauding_replies(first: Sign, detail: Str) -> List<Text> {
+  [
+    "You’re right to be proud. Nobody does {first.quality} like us. Just look at {detail}.",
+    "I shall go on {first.attitude} {detail}. But I’ll do it standing up, out of respect.",
+    "If we must have {first.meaning} like {detail}, then let it be the best in the land.",
+    "I’ve entered {detail} in the county show, as the most {first.quality} exhibit. We can’t lose.",
+    "It takes real talent to be as {first.quality} as {detail}. Credit where it’s due.",
+    "Bravo! And I say that as one who’s spent the whole day {first.attitude} {detail}.",
+    "There’s a medal in this. “For {first.quality} conduct, in the matter of {detail}.”",
+    "Take your bow. We can get back to {first.attitude} {detail} after the lap of honour.",
+    "I took {detail} for {first.meaning}, and I still do. But what a magnificent specimen!",
+  ]
+}
+
+fn sighing_replies(first: Sign, detail: Str) -> List<Text> {
+  [
+    "There I was, {first.attitude} {detail}, and I never saw that your heart was breaking.",
+    "It’s {first.quality} about {detail}, and it’s sad as well. Here, have half of my hanky.",
+    "Scratch {first.meaning} like {detail}, and there’s always somebody crying underneath.",
+    "I shall still be {first.attitude} {detail}. But gently, now that I know how you feel.",
+    "Why must the {first.quality} things always be the sad ones? Take {detail}. No, I can’t go on.",
+    "So it’s {first.meaning}, with cellos. I’ll never think of {detail} again without a sniff.",
+    "You have a good cry. I’ll carry on {first.attitude} {detail} for the both of us.",
+    "I knew it was {first.quality} about {detail}. I didn’t know that it would hurt. Come here.",
+    "One day we’ll look back on {detail}, and say “How {first.quality},” and go very quiet.",
+  ]
+}
+
+fn booing_replies(first: Sign, detail: Str) -> List<Text> {
+  [
+    "It was only {first.quality} about {detail}, until you spoke. Now it’s nasty as well.",
+    "Here am I, {first.attitude} {detail} in good faith, and you stoop to that.",
+    "You’ve taken {first.meaning} like {detail}, and dragged it through the mud. For shame.",
+    "It’s {first.quality} about {detail}, and it’s beastly of you. I shall minute both.",
+    "I shall go on {first.attitude} {detail}. But I shan’t be speaking to you while I do it.",
+    "Only you could find the wicked side of something as {first.quality} as {detail}.",
+    "Call the affair of {detail} {first.meaning}, by all means. You’re still getting no cake.",
+    "I’m writing to my M.P. Page one is how {first.quality} it is about {detail}. Page two is you.",
+    "You brute! Some of us were perfectly happy {first.attitude} {detail}.",
   ]
 }

@@ -31,3 +31,34 @@ test "every answer has its detail, fits the caption, and is unlike any other" {
 
   expect answers.size > 0 and Set.of(answers).size == answers.size
 }
+
+test "each sign has nine replies of its own, which then come round again" (used: u8, first: Sign) {
+  replies = Sign.all.flat_map(sign => List.filled_by(9, i => reply(sign, first, "the pints", i)))
+  expect Set.of(replies).size == 5 * 9
+  expect Sign.all.all(
+    sign => reply(sign, first, "the pints", used) == reply(sign, first, "the pints", used % 9)
+  )
+}
+
+test "each sign draws on its own replies" {
+  expect Sign.all.map(sign => Text(reply(sign, :gasp, "the pints", 0).first_bytes(10)))
+    == ["All right,", "So all the", "You’re r", "There I wa", "It was onl"]
+}
+
+test "every reply has its thread's detail and first sign, fits the caption, and is unlike any other" {
+  var replies = List<Text>()
+  for story in written_stories().filter(it => it.twist.turn is not none) {
+    first = story.sign
+    for sign in Sign.all.filter(other => other != first) {
+      for used in 0..9 {
+        words = reply(sign, first, story.twist.detail, used)
+        expect words.contains(story.twist.detail)
+        expect [first.meaning, first.quality, first.attitude].any(part => words.contains(part))
+        proofread_speech(say(:edith, :walter, words))
+        replies.push(words)
+      }
+    }
+  }
+
+  expect Set.of(replies).size == 60 * 4 * 9
+}

@@ -1,11 +1,11 @@
 // The signs above the seats, and what each one makes of a line.
 
-pub table Sign | label: Str | meaning: Str  | reaction: Str {
-  laugh        | "Laugh"    | "a joke"      | "Laughter"
-  gasp         | "Gasp"     | "a clue"      | "Gasps"
-  applaud      | "Applaud"  | "a triumph"   | "Applause"
-  sigh         | "Sigh"     | "a heartache" | "Sighs"
-  boo          | "Boo"      | "an outrage"  | "Boos"
+pub table Sign | label: Str | meaning: Str  | reaction: Str | quality: Str | attitude: Str {
+  laugh        | "Laugh"    | "a joke"      | "Laughter"    | "comical"    | "laughing at"
+  gasp         | "Gasp"     | "a clue"      | "Gasps"       | "sinister"   | "puzzling over"
+  applaud      | "Applaud"  | "a triumph"   | "Applause"    | "splendid"   | "celebrating"
+  sigh         | "Sigh"     | "a heartache" | "Sighs"       | "tragic"     | "weeping over"
+  boo          | "Boo"      | "an outrage"  | "Boos"        | "shameful"   | "fuming about"
 }
 
 // One value for each sign, so that the writer can't leave a sign unanswered.
