@@ -1,7 +1,7 @@
 // Signs on a thread's own lines, worked from the page. Lines are counted from 1, ad-libs included.
-import test_tabs { BrowserTab, css }
+import test_tabs { BrowserTab, css, open_tab }
 import ./sound/loudspeaker { Loudspeaker }
-import ./studio { Silence, cover, light, on_air, perform, skip_to, words }
+import ./studio { Silence, cover, light, on_air, perform, words }
 
 with test_tabs, Loudspeaker = Silence {}
 
@@ -71,4 +71,73 @@ test "a sign on a callback that recalls no thread still opens one, whose payoff 
   expect finish(tab) == 24
   expect tab.texts(css(".resolved b")) == ["Walter tries the halls"]
     and tab.count(css(".unresolved li")) == 0
+}
+
+test "another sign on a turn complicates its thread once, and the reply keeps the thread's place" {
+  tab = on_air()
+  light(tab, "Gasp")
+  light_at(tab, 2, "Gasp")
+  go_to_line(tab, 4)
+  expect owed(tab) == "3"
+  tab.click("Laugh")
+  tab.click("Next")
+  expect tab.is_visible("Laughter. That complicates the thread…") and owed(tab) == "4"
+  tab.click("Next")
+  expect origin(tab) == "Complicating: The vanishing milk"
+  expect cards(tab) == ["The vanishing milk", "What’s in the shed?"]
+
+  go_to_line(tab, 5)
+  expect origin(tab) == "Replying: The vanishing milk" and tab.texts(css(".speaker")) == ["Edith"]
+  expect words(tab)
+    == "All right, it’s funny. But I still say there’s something sinister about the nine pints."
+  light(tab, "Boo")
+  expect origin(tab) == "Playing up: The vanishing milk" and owed(tab) == "3"
+  go_to_line(tab, 6)
+  expect origin(tab) == "Picking up: What’s in the shed?"
+
+  go_to_line(tab, 16)
+  expect origin(tab) == "Paying off: The vanishing milk"
+  expect words(tab)
+    == "Very well, the milk was me. There’s a calf in your attic. I sent him on ahead."
+  light_at(tab, 21, "Sigh")
+  expect words(tab).starts_with("I’ve borrowed some milk from next door. I have marked the level")
+  expect origin(tab) == "Playing up: The vanishing milk" and cards(tab) == [] and owed(tab) == "0"
+  expect finish(tab) == 28
+  expect tab.texts(css(".resolved li"))
+    == ["The vanishing milk a clue", "What’s in the shed? a clue"]
+}
+
+test "another sign on a callback complicates a thread that's still open" {
+  tab = on_air()
+  light_at(tab, 15, "Laugh")
+  light_at(tab, 20, "Sigh")
+  expect words(tab).starts_with("Desmond’s told the funniest joke")
+  expect origin(tab) == "Complicating: The joke proposal" and owed(tab) == "2"
+  go_to_line(tab, 21)
+  expect origin(tab) == "Replying: The joke proposal" and tab.texts(css(".speaker")) == ["Edith"]
+  go_to_line(tab, 22)
+  expect words(tab).starts_with("Let’s see how far the joke will go.")
+  expect finish(tab) == 26
+}
+
+test "an old link carries on under the old rules, and a show that's started from it has the new" {
+  tab = open_tab("/?so-far=gool")
+  tab.click("Carry on")
+  expect cover(tab).starts_with("It’s the way I tell them.")
+    and tab.texts(css(".speaker")) == ["June"]
+  expect cards(tab) == ["The vanishing milk", "June tries the halls"]
+  tab.click("Next")
+  expect tab.address() == "/?so-far=goolo"
+
+  tab.visit("/?so-far=gool")
+  tab.click("Start afresh")
+  light_at(tab, 1, "Gasp")
+  light_at(tab, 4, "Laugh")
+  expect origin(tab) == "Complicating: The vanishing milk" and cards(tab) == ["The vanishing milk"]
+  go_to_line(tab, 5)
+  reply = words(tab)
+  tab.reload()
+  tab.click("Carry on")
+  expect words(tab) == reply and tab.texts(css(".speaker")) == ["Edith"]
+  expect origin(tab) == "Replying: The vanishing milk"
 }

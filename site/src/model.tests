@@ -12,8 +12,15 @@ import ./signs { BySign, Sign }
 import ./stock
 import ./threads
 
-data Owed { speech: Speech, from_scene: Int }
-data Debt { opened_at: Int, title: Text, topic: Text, owed: List<Owed> }
+data Owed { speech: Speech, from_scene: Int, is_reply: Bool = false }
+
+data Debt {
+  opened_at: Int,
+  title: Text,
+  topic: Text,
+  owed: List<Owed>,
+  is_complicated: Bool = false,
+}
 
 data Model {
   signs: List<Sign?>,
@@ -23,6 +30,7 @@ data Model {
   opened_topics: Map<Text, (Int, Sign)> = Map(),
   stock_used: Map<Sign, Int> = Map(),
   answers_used: Map<Sign, Int> = Map(),
+  replies_used: Map<Sign, Int> = Map(),
 }
 
 fn Model.owe(edit self, line: Line, twist: Twist) {
@@ -50,7 +58,19 @@ fn Model.build(edit self, line: Line, sign: Sign, thread: Int) {
   }
 
   @answers_used.get_or_insert(sign, 0) += 1
-  @said.push(Line { ..line, later: LaterSign { sign, thread, answer } })
+  var later = LaterSign { sign, thread, answer }
+  for edit debt in @debts {
+    if debt.opened_at != thread or debt.is_complicated or sign == opening.sign { continue }
+    detail = opening.twist.detail
+    words = patterns.reply(sign, opening.sign, detail, @replies_used.get(sign) else 0)
+    speech = Speech { speaker: line.speech.listener, listener: line.speech.speaker, words, detail }
+    @replies_used.get_or_insert(sign, 0) += 1
+    debt.is_complicated = true
+    debt.owed.insert(0, Owed { speech, from_scene: line.scene.number, is_reply: true })
+    later.reply = speech
+  }
+
+  @said.push(Line { ..line, later })
 }
 
 // `written` has the script's twists for the line, if it brings up a topic. `owner` is the thread
@@ -100,10 +120,13 @@ fn modeled(signs: [Sign?], rules: Rules) -> Model {
     model.say_cue(cue)
     while ad_libs < [5, 14, 26][cue.scene.number - 1] {
       oldest = model.debts.find_where(debt => is_playable(debt.owed[0], cue)) else break
-      speech = model.debts[oldest].owed.remove(0).speech
+      Owed { speech, is_reply, .. } = model.debts[oldest].owed.remove(0)
       Debt { opened_at, topic, .. } = copy model.debts[oldest]
       model.debts.retain(debt => not debt.owed.is_empty())
-      model.say(Line { scene: cue.scene, topic, speech, answers: opened_at }, owner: opened_at)
+      model.say(
+        Line { scene: cue.scene, topic, speech, answers: opened_at, is_reply },
+        owner: opened_at,
+      )
       ad_libs += 1
     }
   }

@@ -1,7 +1,7 @@
 // The rules of a performance: what a sign does to a line, and which line comes next.
 import ./cast { Role }
 import ./patterns
-import ./script { Cue, Scene, Script, Speech, Twist, ad_lib_limit, next_scene }
+import ./script { Cue, Scene, Script, Speech, Twist, ad_lib_limit, next_scene, say }
 import ./signs { Sign }
 import ./stock
 
@@ -11,8 +11,12 @@ pub type Rules = separate | building
 
 pub data Meaning { sign: Sign, twist: Twist, is_stock: Bool }
 
-// A sign on one of a thread's own lines, and what the line's speaker says to justify it.
-pub data LaterSign { sign: Sign, thread: Int, answer: Text }
+// A sign on one of a thread's own lines, and what the line's speaker says to justify it. If it
+// complicates the thread, the line's listener owes a reply.
+pub data LaterSign { sign: Sign, thread: Int, answer: Text, reply: Speech? = none }
+
+// What a sign does to the story. Playing a thread up is the only one that costs no lines.
+pub type Effect = opens | plays_up | complicates
 
 // Giving a line a meaning opens a thread, which is known by that line's position. An ad-lib is a
 // line that `answers` a thread. A line that gets a sign has a `meaning` or a `later`, never both.
@@ -22,23 +26,24 @@ pub data Line {
   topic: Text,
   speech: Speech,
   answers: Int? = none,
+  is_reply: Bool = false,
   meaning: Meaning? = none,
   later: LaterSign? = none,
 }
 
 // A line that the actors owe to a thread, and the first scene in which they may say it.
-pub data Beat { speech: Speech, earliest: Scene }
+pub data Beat { speech: Speech, earliest: Scene, is_reply: Bool = false }
 
-// All that the actors owe to this line, in order.
+// The written lines that the actors owe to this line's thread, in order.
 spec fn Line.owed(self) -> [Speech] {
   twist = @meaning?.twist else return []
   if twist.turn is some(turn) { [turn, twist.payoff] } else { [twist.payoff] }
 }
 
-// The beat that follows `played` others in this line's thread. A payoff waits for the next scene.
+// The written beat that follows `played` others in this line's thread. A payoff waits a scene.
 fn Line.beat(self, played: Size) -> Beat? {
   // A thread's lines are its own twist's: any turn, then the payoff, and then no more.
-  claim result?.speech == @owed().get(played)
+  claim result?.speech == @owed().get(played) and result?.is_reply != true
 
   // A turn can come at once, but a payoff waits for the scene after its sign, if there is one.
   claim if result is some(beat) {
@@ -71,9 +76,22 @@ pub fn Line.cover(self) -> Text? {
   @meaning?.twist.cover else @later?.answer
 }
 
+// Whether this is the thread's turn or its payoff.
+pub fn Line.plays(self, thread: Int) -> Bool { @answers == thread and not @is_reply }
+
+pub fn Line.replies_in(self, thread: Int) -> Bool { @answers == thread and @is_reply }
+
+pub fn Line.complicates(self, thread: Int) -> Bool {
+  @later is some(later) and later.thread == thread and later.reply is not none
+}
+
 // Whether this is the script's line for that cue, whichever wording it has.
 spec fn Line.follows(self, cue: Cue) -> Bool {
-  @answers is none and @scene == cue.scene and @direction == cue.direction and @topic == cue.topic
+  @answers is none
+    and not @is_reply
+    and @scene == cue.scene
+    and @direction == cue.direction
+    and @topic == cue.topic
 }
 
 // `place` is the position in the script of the last scripted line that was said.
@@ -92,15 +110,30 @@ pub type Show {
     if line.answers is some(thread) { 0 <= thread < at }
   }
   claim every thread, line in @lines { @beats_played(thread) <= line.beat_count() }
-  // Each ad-lib is the next line that its thread was owed. It keeps to that thread's topic, and
-  // doesn't come before its scene.
+  // An ad-lib keeps to its thread's topic.
+  claim every line in @lines {
+    if line.answers is some(thread) { line.topic == @lines[thread].topic }
+  }
+  // Unless it's a reply, it's the next written line that its thread was owed, and doesn't come
+  // before its scene.
   claim every at, line in @lines {
-    if line.answers is some(thread) {
-      line.topic == @lines[thread].topic
-        and @lines[thread].beat(@lines[..at].count(other => other.answers == thread)) is some(beat)
+    if line.answers is some(thread) and not line.is_reply {
+      @lines[thread].beat(@lines[..at].count(other => other.plays(thread))) is some(beat)
         and line.speech == beat.speech
         and line.scene.number >= beat.earliest.number
     }
+  }
+  // A thread is complicated once at most. Its next line is then the reply, which is said just once.
+  claim every thread: Int { @lines.count(line => line.complicates(thread)) <= 1 }
+  claim every at, line in @lines {
+    if line.answers is some(thread) {
+      owed = reply_owed(@lines[..at], thread)
+      if line.is_reply { owed == line.speech } else { owed is none }
+    }
+  }
+  // No thread is paid off while it's still owed a reply.
+  claim every thread: Int {
+    if reply_owed(@lines, thread) is not none { @is_open(thread) }
   }
   // Nobody ad-libs from the wings, or to someone who isn't there.
   claim every at, line in @lines {
@@ -231,19 +264,38 @@ pub fn Show.thread_on_air(self) -> Int? {
   @thread_of(@lines.size - 1)
 }
 
-pub fn Show.beats_played(self, thread: Int) -> Int { @lines.count(line => line.answers == thread) }
+// How many of its written lines the thread has had.
+pub fn Show.beats_played(self, thread: Int) -> Int { @lines.count(line => line.plays(thread)) }
+
+pub fn reply_owed(lines: [Line], thread: Int) -> Speech? {
+  claim (result is not none)
+    == (lines.any(line => line.complicates(thread))
+      and not lines.any(line => line.replies_in(thread)))
+
+  complicated = try lines.find_where(line => line.complicates(thread))
+  if lines.any(line => line.replies_in(thread)) { return none }
+  lines[complicated].later?.reply
+}
 
 // This is none once the thread has been paid off, and for a line that never opened one.
 pub fn Show.next_beat(self, thread: Int) -> Beat? {
-  claim result == @lines.get(thread)?.beat(@lines.count(line => line.answers == thread))
+  // A reply comes ahead of any turn or payoff, and needn't wait for another scene.
+  claim result
+    == if reply_owed(@lines, thread) is some(owed) {
+      Beat { speech: owed, earliest: :kitchen, is_reply: true }
+    } else {
+      @lines.get(thread)?.beat(@lines.count(line => line.answers == thread and not line.is_reply))
+    }
 
-  (try @lines.get(thread)).beat(@beats_played(thread))
+  written = try (try @lines.get(thread)).beat(@beats_played(thread))
+  reply = reply_owed(@lines, thread) else return written
+  Beat { speech: reply, earliest: :kitchen, is_reply: true }
 }
 
 pub fn Show.is_open(self, thread: Int) -> Bool {
   claim result == (@lines.get(thread) is some(line) and @beats_played(thread) < line.beat_count())
 
-  @next_beat(thread) is not none
+  @lines.get(thread)?.beat(@beats_played(thread)) is not none
 }
 
 pub type Obstacle = too_soon(Scene) | off_stage(Role) | no_time
@@ -307,6 +359,20 @@ pub fn Show.open_threads(self) -> List<Int> {
   open
 }
 
+// What this sign would do, if it were lit on the last line.
+pub fn Show.effect(self, sign: Sign) -> Effect {
+  claim (result == :opens) == (@thread_on_air() is none)
+  claim (result == :complicates)
+    == (@thread_on_air() is some(host)
+      and @is_open(host)
+      and @lines[host].meaning?.sign != sign
+      and every line in @lines { not line.complicates(host) })
+
+  thread = @thread_on_air() else return :opens
+  if not @is_open(thread) or @lines[thread].sign() == sign { return :plays_up }
+  if @lines.any(line => line.complicates(thread)) { :plays_up } else { :complicates }
+}
+
 // Gives the last line its sign. Returns false if it has one already, or the show is over.
 pub fn Show.light(edit self, sign: Sign) -> Bool {
   spec last = old @lines.size - 1
@@ -335,6 +401,23 @@ pub fn Show.light(edit self, sign: Sign) -> Bool {
           } else {
             later.answer == patterns.answer(sign, @lines[last].speech.detail, used)
           }
+  }
+
+  // There's a reply just if the sign complicates the thread. It's from the line's listener to its
+  // speaker, in the sign's next pattern, and has the thread's first sign and its cover's detail.
+  claim if result and host is some(thread) {
+    said = @lines[last].speech
+    used = (old @lines).count(line => line.later?.sign == sign and line.later?.reply is not none)
+    if old @effect(sign) == :complicates {
+      @lines[last].later?.reply is some(reply)
+        and @lines[thread].meaning is some(first)
+        and reply.speaker == said.listener
+        and reply.listener == said.speaker
+        and reply.words == patterns.reply(sign, first.sign, first.twist.detail, used)
+        and reply.detail == first.twist.detail
+    } else {
+      @lines[last].later?.reply is none
+    }
   }
 
   // Otherwise, a scripted line that brings up a topic gets the twist that was written for its sign.
@@ -373,7 +456,7 @@ pub fn Show.light(edit self, sign: Sign) -> Bool {
 
   if @is_over or @last_line().sign() is not none { return false }
   if @thread_on_air() is some(thread) {
-    @lines[@lines.size - 1].later = LaterSign { sign, thread, answer: @answer_for(thread, sign) }
+    @lines[@lines.size - 1].later = @later_sign(thread, sign)
   } else {
     @lines[@lines.size - 1].meaning = @meaning_for(sign)
   }
@@ -381,9 +464,21 @@ pub fn Show.light(edit self, sign: Sign) -> Bool {
   true
 }
 
-fn Show.answer_for(self, thread: Int, sign: Sign) -> Text {
+fn Show.later_sign(self, thread: Int, sign: Sign) -> LaterSign {
+  first = @lines[thread].meaning else panic("a thread has a meaning")
+  reply = if @effect(sign) == :complicates { some(@reply_for(first, sign)) } else { none }
+  LaterSign { sign, thread, answer: @answer_for(first.twist, sign), reply }
+}
+
+fn Show.reply_for(self, first: Meaning, sign: Sign) -> Speech {
   speech = @last_line().speech
-  twist = @lines[thread].meaning?.twist else panic("a thread has a meaning")
+  used = @lines.count(line => line.later?.sign == sign and line.later?.reply is not none)
+  words = patterns.reply(sign, first.sign, first.twist.detail, used)
+  say(speech.listener, speech.speaker, words, first.twist.detail)
+}
+
+fn Show.answer_for(self, twist: Twist, sign: Sign) -> Text {
+  speech = @last_line().speech
   if sign == :laugh and speech == twist.payoff and twist.topper is some(topper) { return topper }
   patterns.answer(sign, speech.detail, @lines.count(line => line.later?.sign == sign))
 }
@@ -425,6 +520,7 @@ pub fn Show.advance(edit self) {
         topic: before.lines[thread].topic,
         speech: beat.speech,
         answers: thread,
+        is_reply: beat.is_reply,
       }
   }
 
@@ -439,7 +535,13 @@ pub fn Show.advance(edit self) {
   if @next_thread() is some(thread) {
     beat = @next_beat(thread) else panic("a thread that can be played has a beat")
     topic = @lines[thread].topic
-    @lines.push(Line { scene: @cue().scene, topic, speech: beat.speech, answers: thread })
+    @lines.push(Line {
+      scene: @cue().scene,
+      topic,
+      speech: beat.speech,
+      answers: thread,
+      is_reply: beat.is_reply,
+    })
   } else if @script.get(@place + 1) is some(cue) {
     @lines.push(scripted(cue, @sign_for(cue.topic)))
     @place += 1

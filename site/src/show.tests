@@ -137,3 +137,20 @@ test "a line keeps the first later sign that it's given" {
   for _ in 0..3 { show.advance() }
   expect show.light(:gasp) and not show.light(:boo) and show.last_line().sign() == :gasp
 }
+
+test "a reply goes back from the listener, ahead of a turn that's still owed" {
+  // The milk's turn needs June, who doesn't come on in this scene, so its callback is heard first.
+  wordings = BySign<Text> { laugh: "funny", gasp: "odd", applaud: "fine", sigh: "sad", boo: "bad" }
+  var show = Show([
+    cue(:kitchen, [:edith, :walter], "milk", fresh("milk", :june)),
+    cue(:parlour, Role.all, "milk", :callback(wordings, details: wordings)),
+  ])
+
+  expect show.light(:gasp)
+  show.advance()
+  expect show.effect(:gasp) == :plays_up and show.effect(:boo) == :complicates and show.light(:boo)
+  while not show.is_over { show.advance() }
+  reply = show.lines[2]
+  expect reply.is_reply and reply.speech.speaker == :walter and reply.speech.listener == :edith
+  expect words(show)[3..] == ["milk gasp turn", "milk gasp payoff"]
+}

@@ -1,6 +1,6 @@
 // How the threads of a show are getting on, in the words that the page uses.
 import ./script { ad_lib_limit }
-import ./show { Meaning, Show }
+import ./show { Meaning, Show, reply_owed }
 
 pub data Thread { key line: Int, meaning: Meaning }
 
@@ -48,11 +48,20 @@ pub proof fn every_thread_is_credited(show: Show) {
   }
 }
 
-pub fn lines_owed(show: Show) -> Int {
-  claim result
-    == range_list(0, show.lines.size).sum(at => show.lines[at].beat_count() - show.beats_played(at))
+// What's left of a thread's written lines, and any reply.
+fn owed_to(show: Show, line: Int) -> Int {
+  replies = if reply_owed(show.lines, line) is none { 0 } else { 1 }
+  show.lines[line].beat_count() - show.beats_played(line) + replies
+}
 
-  show.open_threads().sum(line => show.lines[line].beat_count() - show.beats_played(line))
+pub fn lines_owed(show: Show) -> Int {
+  claim result == range_list(0, show.lines.size).sum(
+    at => show.lines[at].beat_count()
+      - show.beats_played(at)
+      + (if reply_owed(show.lines, at) is none { 0 } else { 1 })
+  )
+
+  show.open_threads().sum(line => owed_to(show, line))
 }
 
 pub fn lines_to_spare(show: Show) -> Int {
@@ -74,6 +83,7 @@ pub fn status(show: Show, line: Int) -> Text {
 
 pub table Link | verb: Str {
   picks_up     | "Picking up"
+  replies      | "Replying"
   pays_off     | "Paying off"
   recalls      | "Remembering"
 }
@@ -84,16 +94,14 @@ pub fn origin(show: Show, at: Int) -> (Link, Thread)? {
 
   claim if result is some((_, thread)) { show.lines.get(thread.line)?.meaning == thread.meaning }
 
-  // An ad-lib names its own thread, and is only called a payoff if that's what it is.
+  // An ad-lib names its own thread, and is only called a reply or a payoff if that's what it is.
   claim if show.lines[at].answers is some(opened) {
     result is some((link, thread))
       and thread.line == opened
       and link != :recalls
-      and if link == :pays_off {
-        show.lines[at].speech == thread.meaning.twist.payoff
-      } else {
-        show.lines[at].speech == thread.meaning.twist.turn
-      }
+      and (link == :replies) == show.lines[at].is_reply
+      and (if link == :pays_off { show.lines[at].speech == thread.meaning.twist.payoff })
+      and (if link == :picks_up { show.lines[at].speech == thread.meaning.twist.turn })
   }
 
   // A scripted line recalls the first line on its topic, if that was given a meaning.
@@ -108,6 +116,7 @@ pub fn origin(show: Show, at: Int) -> (Link, Thread)? {
 
   thread = try thread_at(show, try show.thread_of(at))
   if show.lines[at].answers is none { return (:recalls, thread) }
-  played = show.lines[..at + 1].count(other => other.answers == thread.line)
+  if show.lines[at].is_reply { return (:replies, thread) }
+  played = show.lines[..at + 1].count(other => other.plays(thread.line))
   (if played == show.lines[thread.line].beat_count() { :pays_off } else { :picks_up }, thread)
 }

@@ -2,6 +2,8 @@
 import ../broadcast
 import ../script { Scene }
 import ../show { Line }
+import ../signs { Sign }
+import ../threads { Link }
 import ../timing
 
 pub view Caption() {
@@ -39,6 +41,17 @@ view Apology(scene: Scene) {
   </div>
 }
 
+// Once a thread's own line has a sign, this says what the sign did to the thread.
+fn verb(line: Line, link: Link) -> Text {
+  later = line.later else return link.verb
+  if later.reply is none { "Playing up" } else { "Complicating" }
+}
+
+fn upshot(line: Line, sign: Sign) -> Text {
+  later = line.later else return "So that was {sign.meaning}"
+  if later.reply is none { "That plays the thread up" } else { "That complicates the thread" }
+}
+
 view Spoken(line: Line) {
   live is_covering = broadcast.phase is :cover | :settling
 
@@ -47,7 +60,7 @@ view Spoken(line: Line) {
     if not line.direction.is_empty() { <i class="direction">{line.direction}</i> }
     if broadcast.origin is some((link, thread)) {
       <span class="origin tint-{thread.meaning.sign.name}">
-        "{if line.later is none { link.verb } else { "Playing up" }}: {thread.meaning.twist.title}"
+        "{verb(line, link)}: {thread.meaning.twist.title}"
       </span>
     }
   </p>
@@ -60,10 +73,7 @@ view Spoken(line: Line) {
         <Words text={cover} is_speaking={broadcast.phase == :cover}/>
       </p>
     } else {
-      <p class="reaction tint-{sign.name}">
-        "{sign.reaction}. "
-        if line.later is none { "So that was {sign.meaning}…" } else { "That plays the thread up…" }
-      </p>
+      <p class="reaction tint-{sign.name}">"{sign.reaction}. {upshot(line, sign)}…"</p>
     }
   } else {
     <Prompt/>

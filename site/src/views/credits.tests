@@ -97,8 +97,8 @@ test "one sign too many is listed as unresolved, and costs a star" {
 }
 
 test "later signs count for the billing and the headline" {
-  // The laughs are at June's turn and Vera's payoff.
-  tab = open_tab("/?signs=2goolooooooooloooooooooooo")
+  // The laughs are at June's turn which adds a reply, and at Vera's payoff.
+  tab = open_tab("/?signs=2gooloooooooooloooooooooooo")
   expect tab.texts(css(".review h2")) == ["Kitchen-sink drama is comedy of the year"]
   expect tab.texts(css(".cast i"))
     == ["the suspect", "the father", "the comic", "her young man", "the comic"]
