@@ -22,6 +22,10 @@ fn origin(tab: BrowserTab) -> Text { tab.texts(css(".origin")).join("") }
 
 fn owed(tab: BrowserTab) -> Text { tab.texts(css(".budget dd"))[0] }
 
+fn prices(tab: BrowserTab) -> List<Text> { tab.texts(css(".sign .price")) }
+
+const all_free = List<Text>.filled(5, "free")
+
 fn cards(tab: BrowserTab) -> List<Text> { tab.texts(css(".open .title")) }
 
 // Lets the rest of the show go by, and returns how many lines it had.
@@ -34,7 +38,7 @@ test "a laugh at a payoff is free, and gets an answer that was written for it" {
   tab = on_air()
   light(tab, "Gasp")
   go_to_line(tab, 13)
-  expect words(tab).starts_with("Very well, the milk was me.")
+  expect words(tab).starts_with("Very well, the milk was me.") and prices(tab) == all_free
   tab.click("Laugh")
   tab.click("Next")
   expect tab.is_visible("Laughter. That plays the thread up…") and cards(tab) == []
@@ -53,6 +57,8 @@ test "the sign that opened a thread is free on its turn, and gives nothing away"
   light(tab, "Gasp")
   go_to_line(tab, 4)
   expect owed(tab) == "1"
+  expect prices(tab) == ["costs a line", "free", "costs a line", "costs a line", "costs a line"]
+  expect tab.attribute("Boo", "aria-description") == "costs a line"
   light(tab, "Gasp")
   expect cover(tab).contains("the milk bottles") and not cover(tab).contains("calf")
   expect owed(tab) == "1" and cards(tab) == ["The vanishing milk"]
@@ -61,10 +67,14 @@ test "the sign that opened a thread is free on its turn, and gives nothing away"
 
 test "a sign on a callback that recalls no thread still opens one, whose payoff is its own" {
   tab = on_air()
-  light_at(tab, 9, "Laugh")
+  go_to_line(tab, 9)
+  expect prices(tab) == []
+  light(tab, "Laugh")
   expect words(tab) == "I’d show you the shed, but it’s in rather a state."
   expect cards(tab) == ["Walter tries the halls"]
-  light_at(tab, 20, "Boo")
+  go_to_line(tab, 20)
+  expect prices(tab) == all_free
+  light(tab, "Boo")
   expect words(tab).starts_with("The Palladium rang.")
     and cover(tab).contains("the seal and the juggler")
   expect cards(tab) == [] and owed(tab) == "0"
@@ -90,6 +100,7 @@ test "another sign on a turn complicates its thread once, and the reply keeps th
   expect origin(tab) == "Replying: The vanishing milk" and tab.texts(css(".speaker")) == ["Edith"]
   expect words(tab)
     == "All right, it’s funny. But I still say there’s something sinister about the nine pints."
+  expect prices(tab) == all_free
   light(tab, "Boo")
   expect origin(tab) == "Playing up: The vanishing milk" and owed(tab) == "3"
   go_to_line(tab, 6)
@@ -99,7 +110,9 @@ test "another sign on a turn complicates its thread once, and the reply keeps th
   expect origin(tab) == "Paying off: The vanishing milk"
   expect words(tab)
     == "Very well, the milk was me. There’s a calf in your attic. I sent him on ahead."
-  light_at(tab, 21, "Sigh")
+  go_to_line(tab, 21)
+  expect prices(tab) == all_free
+  light(tab, "Sigh")
   expect words(tab).starts_with("I’ve borrowed some milk from next door. I have marked the level")
   expect origin(tab) == "Playing up: The vanishing milk" and cards(tab) == [] and owed(tab) == "0"
   expect finish(tab) == 28

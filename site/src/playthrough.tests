@@ -1,14 +1,14 @@
 // Works the signs through whole shows, and reads the page back after every line. The rules have
 // their own checks, so this asks whether the page shows, and the actors say, just what the rules
 // decided.
-import test_tabs { BrowserTab, css, open_tab }
+import test_tabs { BrowserTab, css }
 import ./play/saturday
 import ./rehearsal { drawn_signs }
-import ./show { Line, Show }
+import ./show { Line, Rules, Show }
 import ./signs { Sign }
 import ./sound/clips { Clip }
 import ./sound/loudspeaker { Loudspeaker }
-import ./studio { Silence, cover, light, words }
+import ./studio { Silence, cover, light, old_show_on_air, on_air, words }
 import ./threads { Thread }
 
 with test_tabs, Loudspeaker = Silence {}
@@ -29,6 +29,19 @@ fn check_line(tab: BrowserTab, show: Show) {
   origin = threads.origin(show, show.lines.size - 1)
   expect tab.texts(css(".origin")).join("")
     == (origin.map(((link, thread)) => "{link.verb}: {thread.meaning.twist.title}") else "")
+}
+
+// Each price is checked by lighting that sign on a copy of the show.
+fn check_prices(tab: BrowserTab, show: Show) {
+  var prices = List<Text>()
+  for sign in Sign.all {
+    var tried = copy show
+    expect tried.light(sign)
+    if tried.last_line().meaning is not none { continue }
+    prices.push(["free", "costs a line"][threads.lines_owed(tried) - threads.lines_owed(show)])
+  }
+
+  expect tab.texts(css(".sign .price")) == prices
 }
 
 fn check_cover(tab: BrowserTab, line: Line) {
@@ -90,13 +103,19 @@ fn check_transcript(tab: BrowserTab, show: Show) {
 
 test "the page follows the rules from the first line to the credits" {
   set_time_limit(120s)
-  signs = each(drawn_signs(1, 60), drawn_signs(2, 150), drawn_signs(3, 255))
-  tab = open_tab("/")
-  tab.click("Go on air")
-  var show = Show(saturday.cues)
+  (signs, rules) = each(
+    (drawn_signs(1, 60), Rules.building),
+    (drawn_signs(2, 150), Rules.building),
+    (drawn_signs(3, 255), Rules.building),
+    (drawn_signs(2, 150), Rules.separate),
+  )
+
+  tab = if rules == :building { on_air() } else { old_show_on_air() }
+  var show = Show(saturday.cues, rules)
   while not show.is_over {
     if tab.count(css(".scene-card")) == 1 { tab.click("Next") }
     check_line(tab, show)
+    check_prices(tab, show)
     if signs[show.lines.size - 1] is some(sign) {
       light(tab, sign.label)
       expect show.light(sign)

@@ -15,14 +15,23 @@ view Instructions() {
   <ol class="steps">
     <li><b>"Light one after a line."</b> " The crowd obeys, and the actor has to justify it."</li>
     <li>
-      <b>"That opens a thread."</b>
+      <b>"A new remark opens a thread."</b>
       " The actors come back to the oldest one that they can play, with whoever is on stage."
+    </li>
+    <li>
+      <b>"Build on it."</b>
+      " A sign on a thread’s own lines plays it up, for free. But the first different sign while it’s still open complicates it, and costs a line for the reply."
     </li>
     <li>
       <b>"Mind the clock."</b>
       " They have only so many lines to spare, and the credits list whatever is left hanging."
     </li>
   </ol>
+  if broadcast.unfinished?.rules == :separate {
+    <p class="aside">
+      "The show that’s waiting has the old rules, where every sign opens a thread."
+    </p>
+  }
   <p class="aside">
     "Press a sign now to warm the crowd up. Then try a gasp at the very first line."
   </p>
@@ -69,8 +78,10 @@ view Budget() {
   </dl>
   if @owed > @spare {
     <p class="overrun">"They can’t pay it all off now."</p>
-  } else {
+  } else if broadcast.performance.rules == :separate {
     <p class="cost">"Each sign costs them a line or two."</p>
+  } else {
+    <p class="cost">"Opening a thread costs them a line or two."</p>
   }
 }
 

@@ -1,4 +1,4 @@
-import test_tabs { BrowserTab, css }
+import test_tabs { BrowserTab, css, open_tab }
 import ../sound/loudspeaker { Loudspeaker }
 import ../studio { Silence, fill_the_slot, light, old_show_on_air, on_air, skip_to }
 
@@ -69,6 +69,7 @@ test "the board says when the actors in an old show can no longer catch up" {
 
   // Seven scripted lines asked for two each, and five ad-libs asked for one each.
   expect budget(tab) == ["14", "21"] and not tab.is_visible("They can’t pay it all off now.")
+  expect tab.is_visible("Each sign costs them a line or two.")
   tab.click("Next")
   for _ in 0..16 {
     light(tab, "Laugh")
@@ -82,10 +83,19 @@ test "the board says when the actors in an old show can no longer catch up" {
 test "a full slot gets no warning, and one more thread is out of time" {
   tab = on_air()
   fill_the_slot(tab, "Gasp")
-  expect budget(tab)[0] == budget(tab)[1] and tab.is_visible("Each sign costs them a line or two.")
+  expect budget(tab)[0] == budget(tab)[1]
+    and tab.is_visible("Opening a thread costs them a line or two.")
   expect not tab.is_visible("They can’t pay it all off now.")
   skip_to(tab, "I ought to be going.")
   light(tab, "Gasp")
   expect budget(tab) == ["1", "0"] and tab.is_visible("They can’t pay it all off now.")
   expect titles(tab) == ["One hat too many"] and statuses(tab) == ["Out of time"]
+}
+
+test "the instructions give the new rules, and say when the show that's waiting has the old" {
+  (address, is_old) = each(("/", false), ("/?so-far=2gool", false), ("/?so-far=gool", true))
+  tab = open_tab(address)
+  expect tab.has_text(css(".steps"), "plays it up, for free")
+    and tab.has_text(css(".steps"), "complicates it")
+  expect tab.has_text(css("aside"), "has the old rules") == is_old
 }

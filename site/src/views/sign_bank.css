@@ -64,6 +64,8 @@
 
 .legend { font: italic 0.9rem var(--serif); color: var(--dim); white-space: nowrap }
 .lit .legend, .armed .legend { color: var(--tint) }
+.price { font-weight: 400; color: var(--cream) }
+.price.free { font-weight: 700; color: #9be39b }
 kbd { margin-right: 0.4rem; font: normal 0.7rem var(--font-sans) }
 
 @media (max-width: 56rem) {

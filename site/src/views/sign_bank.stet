@@ -1,5 +1,6 @@
 // The signs above the seats, which are the buttons too.
 import ../broadcast
+import ../show { Effect }
 import ../signs { Sign }
 
 pub view SignBank() {
@@ -11,10 +12,19 @@ pub view SignBank() {
   </div>
 }
 
+// On a thread's own line, a sign gives no meaning, so its legend has its price instead.
+table price_for(effect: Effect) -> Text? {
+  :opens => none
+  :plays_up => "free"
+  :complicates => "costs a line"
+}
+
 // A sign that's out of use isn't `disabled`, since that would take the keyboard's focus from it.
 view SignButton(sign: Sign) {
   live is_lit = broadcast.lit == sign
   live is_armed = broadcast.takes_sign and broadcast.armed == sign
+  live effect = broadcast.performance.effect(sign)
+  live price: Text? = if broadcast.takes_sign { price_for(@effect) } else { none }
 
   <button
     class="plain sign tint-{sign.name}"
@@ -22,6 +32,7 @@ view SignButton(sign: Sign) {
     class.armed={@is_armed}
     class.ready={broadcast.is_waiting_for_sign}
     aria-label={sign.label}
+    aria-description={@price}
     aria-pressed={@is_lit or @is_armed}
     aria-disabled={broadcast.is_on_air and not broadcast.takes_sign}
     aria-keyshortcuts="{Int(sign) + 1}"
@@ -30,7 +41,13 @@ view SignButton(sign: Sign) {
     <span class="lamp">{sign.label}</span>
     <span class="legend">
       <kbd>"{Int(sign) + 1}"</kbd>
-      if @is_armed { "standing by" } else { {sign.meaning} }
+      if @is_armed {
+        "standing by"
+      } else if @price is some(price) {
+        <b class="price" class.free={@effect == :plays_up}>{price}</b>
+      } else {
+        {sign.meaning}
+      }
     </span>
   </button>
 }
