@@ -47,8 +47,9 @@ test "a laugh at a payoff is free, and gets an answer that was written for it" {
     and tab.texts(css(".speaker")) == ["Vera"]
   expect origin(tab) == "Playing up: The vanishing milk" and cards(tab) == [] and owed(tab) == "0"
   expect tab.count(css(".actor-vera .mark-laugh")) == 1
+  expect tab.texts(css(".paid li")) == ["The vanishing milk then Laugh"]
   expect finish(tab) == 25
-  expect tab.texts(css(".resolved li")) == ["The vanishing milk a clue"]
+  expect tab.texts(css(".resolved li")) == ["The vanishing milk a clue then Laugh"]
   expect tab.count(css(".unresolved li")) == 0
 }
 
@@ -103,6 +104,8 @@ test "another sign on a turn complicates its thread once, and the reply keeps th
   expect prices(tab) == all_free
   light(tab, "Boo")
   expect origin(tab) == "Playing up: The vanishing milk" and owed(tab) == "3"
+  expect tab.texts(css(".open li:first-child .later")) == ["then Laugh, Boo"]
+    and tab.count(css(".later")) == 1
   go_to_line(tab, 6)
   expect origin(tab) == "Picking up: What’s in the shed?"
 
@@ -117,7 +120,7 @@ test "another sign on a turn complicates its thread once, and the reply keeps th
   expect origin(tab) == "Playing up: The vanishing milk" and cards(tab) == [] and owed(tab) == "0"
   expect finish(tab) == 28
   expect tab.texts(css(".resolved li"))
-    == ["The vanishing milk a clue", "What’s in the shed? a clue"]
+    == ["The vanishing milk a clue then Laugh, Boo, Sigh", "What’s in the shed? a clue"]
 }
 
 test "another sign on a callback complicates a thread that's still open" {

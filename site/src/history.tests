@@ -91,7 +91,7 @@ fn Visit.check(self) {
   } else {
     expect words(@tab) == show.last_line().speech.words
     expect cover(@tab) == (show.last_line().cover() else "")
-    expect @tab.texts(css(".open .title, .paid li"))
+    expect @tab.texts(css(".open .title, .paid .name"))
       == (threads.unresolved(show) + threads.paid_off(show)).map(it => it.meaning.twist.title)
   }
 }

@@ -56,7 +56,23 @@ fn check_board(tab: BrowserTab, show: Show) {
   expect tab.texts(css(".open .title")) == titles(open)
   expect tab.texts(css(".open .next .title"))
     == titles(open.filter(thread => show.next_thread() == thread.line))
-  expect tab.texts(css(".paid li")) == titles(threads.paid_off(show))
+  expect tab.texts(css(".paid .name")) == titles(threads.paid_off(show))
+}
+
+// These are found from the lines' topics, and not from the thread that each sign is said to be for.
+fn check_later_signs(tab: BrowserTab, show: Show) {
+  var listed = List<Text>()
+  for thread in threads.unresolved(show) + threads.paid_off(show) {
+    topic = show.lines[thread.line].topic
+    signs = show.lines[thread.line + 1..]
+      .filter(line => line.topic == topic)
+      .filter_map(line => line.sign())
+    if show.rules == :building and not signs.is_empty() {
+      listed.push("then {signs.map(sign => sign.label).join(", ")}")
+    }
+  }
+
+  expect tab.texts(css(".later")) == listed
 }
 
 // An actor has one mark for each sign that any of their lines has had.
@@ -123,11 +139,13 @@ test "the page follows the rules from the first line to the credits" {
     }
 
     check_board(tab, show)
+    check_later_signs(tab, show)
     check_costumes(tab, show)
     tab.click("Next")
     show.advance()
   }
 
   check_credits(tab, show)
+  check_later_signs(tab, show)
   check_transcript(tab, show)
 }

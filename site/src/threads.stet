@@ -1,6 +1,7 @@
 // How the threads of a show are getting on, in the words that the page uses.
 import ./script { ad_lib_limit }
 import ./show { Meaning, Show, reply_owed }
+import ./signs { Sign }
 
 pub data Thread { key line: Int, meaning: Meaning }
 
@@ -46,6 +47,14 @@ pub proof fn every_thread_is_credited(show: Show) {
     is_paid = any thread in paid_off(show) { thread.line == at }
     if line.meaning is none { not is_loose and not is_paid } else { is_loose != is_paid }
   }
+}
+
+// The signs that a thread's own lines have had, in order.
+pub fn later_signs(show: Show, thread: Int) -> List<Sign> {
+  claim result.map(sign => some(sign))
+    == show.lines.filter(line => line.later?.thread == thread).map(line => line.sign())
+
+  show.lines.filter(line => line.later?.thread == thread).map(line => line.sign() else panic("it has a later sign"))
 }
 
 // What's left of a thread's written lines, and any reply.

@@ -50,6 +50,7 @@ h2:first-child { margin-top: 0.25rem }
 .title { grid-column: 1 / -1; font: 700 0.95rem/1.2 var(--typewriter) }
 .kind { font: italic 0.85rem var(--serif); color: var(--deep) }
 .waiting { font-size: 0.75rem; text-align: right }
+.open :global(.later) { grid-column: 1 / -1 }
 .next .waiting { font-weight: 800 }
 
 .paid li { display: flex; align-items: center; gap: 0.4rem; font: 0.95rem var(--serif); color: var(--tint) }

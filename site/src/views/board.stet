@@ -3,6 +3,7 @@ import icons { Icon }
 import widgets/shortcuts { KeyCaps }
 import ../broadcast
 import ../threads { Thread }
+import ./later_signs { LaterSigns }
 
 pub view Board() {
   <aside aria-label="Story board">
@@ -61,7 +62,10 @@ view Threads() {
       for thread in @paid {
         <li class="tint-{thread.meaning.sign.name}">
           <Icon name={icons.check}/>
-          {thread.meaning.twist.title}
+          <div>
+            <span class="name">{thread.meaning.twist.title}</span> " "
+            <LaterSigns thread={thread.line}/>
+          </div>
         </li>
       }
     </ul>
@@ -103,5 +107,6 @@ view OpenThread(thread: Thread) {
     </b>
     <span class="kind">{thread.meaning.sign.meaning}</span>
     <span class="waiting">{threads.status(broadcast.performance, thread.line)}</span>
+    <LaterSigns thread={thread.line}/>
   </li>
 }

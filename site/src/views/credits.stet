@@ -4,6 +4,7 @@ import ../cast { Role }
 import ../notices
 import ../stage/stage { Stage }
 import ../threads { Thread }
+import ./later_signs { LaterSigns }
 import ./paper { Paper }
 
 pub view Ending() {
@@ -64,7 +65,8 @@ view ThreadList(listed: [Thread]) {
   <ul>
     for thread in listed {
       <li class="tint-{thread.meaning.sign.name}">
-        <b>{thread.meaning.twist.title}</b> " " <i>{thread.meaning.sign.meaning}</i>
+        <b>{thread.meaning.twist.title}</b> " "
+        <i>{thread.meaning.sign.meaning} " " <LaterSigns thread={thread.line}/></i>
       </li>
     }
   </ul>

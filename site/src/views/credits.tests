@@ -17,7 +17,7 @@ test "the credits name what was paid off, and what each actor became" {
   tab = on_air()
   perform(tab, "25--2")
   expect tab.texts(css(".resolved li"))
-    == ["The vanishing milk a clue", "The confiscated footballs an outrage"]
+    == ["The vanishing milk a clue then Gasp", "The confiscated footballs an outrage"]
 
   expect tab.texts(css(".cast li")) == [
     "Edith the suspect",
