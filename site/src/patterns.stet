@@ -17,7 +17,9 @@ pub fn answer(sign: Sign, detail: Str, used: Size) -> Text {
 }
 
 // What the listener says back, to square a sign with the `first` one that the thread had. The
-// detail is from that one's cover. `used` is how many threads this sign has complicated.
+// detail is from that one's cover. `used` is how many threads this sign has complicated. A reply
+// may be heard long after its sign, so there is one for each of the twelve threads that a show can
+// complicate.
 pub fn reply(sign: Sign, first: Sign, detail: Str, used: Size) -> Text {
   patterns = match sign {
     :laugh => laughing_replies(first, detail)
@@ -111,6 +113,9 @@ fn laughing_replies(first: Sign, detail: Str) -> List<Text> {
     "That’s the trouble with {detail}. The more {first.quality} it all gets, the more I laugh.",
     "I’ll laugh with you until six. After that, I go back to {first.attitude} {detail}.",
     "Only you could take {first.meaning} like {detail}, and slip a whoopee cushion under it.",
+    "I had every intention of {first.attitude} {detail}. Now look at me. I’m helpless.",
+    "You’ve a gift. It’s as {first.quality} as ever about {detail}, and I’m grinning like a fool.",
+    "Very well, we’ll call {detail} {first.meaning} with a punch line. Don’t do it again.",
   ]
 }
 
@@ -125,6 +130,9 @@ fn gasping_replies(first: Sign, detail: Str) -> List<Text> {
     "So behind {first.meaning} like {detail}, there’s a mystery. I’ll fetch my torch.",
     "I’ve told a constable about {detail}. He says it’s {first.quality}, and don’t leave town.",
     "You’ve made my blood run cold. I shall be {first.attitude} {detail} with the light on.",
+    "To think that I took {detail} for {first.meaning}, and nothing more. How blind I’ve been!",
+    "It’s {first.quality} about {detail}, all right. A little too {first.quality}, wouldn’t you say?",
+    "Somebody wants us {first.attitude} {detail}, so that we won’t ask questions. I’m asking.",
   ]
 }
 
@@ -139,6 +147,9 @@ fn applauding_replies(first: Sign, detail: Str) -> List<Text> {
     "There’s a medal in this. “For {first.quality} conduct, in the matter of {detail}.”",
     "Take your bow. We can get back to {first.attitude} {detail} after the lap of honour.",
     "I took {detail} for {first.meaning}, and I still do. But what a magnificent specimen!",
+    "I’ve stopped {first.attitude} {detail} just long enough to shake your hand. There. Well done.",
+    "It isn’t every family that can make a success of {first.meaning} like {detail}.",
+    "I shall tell my bridge club how {first.quality} it is about {detail}. They’ll be green.",
   ]
 }
 
@@ -153,6 +164,9 @@ fn sighing_replies(first: Sign, detail: Str) -> List<Text> {
     "You have a good cry. I’ll carry on {first.attitude} {detail} for the both of us.",
     "I knew it was {first.quality} about {detail}. I didn’t know that it would hurt. Come here.",
     "One day we’ll look back on {detail}, and say “How {first.quality},” and go very quiet.",
+    "I can’t see to go on {first.attitude} {detail}. You’ve made my eyes all swimmy.",
+    "Poor you. To the world, the tale of {detail} is just {first.meaning}. But we know.",
+    "So that’s how it feels, behind something as {first.quality} as {detail}. Oh, my dear.",
   ]
 }
 
@@ -167,5 +181,8 @@ fn booing_replies(first: Sign, detail: Str) -> List<Text> {
     "Call the affair of {detail} {first.meaning}, by all means. You’re still getting no cake.",
     "I’m writing to my M.P. Page one is how {first.quality} it is about {detail}. Page two is you.",
     "You brute! Some of us were perfectly happy {first.attitude} {detail}.",
+    "We had {first.meaning} in {detail}, fair and square. And then you had to cheapen it.",
+    "I’m still {first.attitude} {detail}, but now I’m ashamed to be seen with you as well.",
+    "However {first.quality} it may be about {detail}, that was low. Go and stand in the corner.",
   ]
 }

@@ -32,12 +32,13 @@ test "every answer has its detail, fits the caption, and is unlike any other" {
   expect answers.size > 0 and Set.of(answers).size == answers.size
 }
 
-test "each sign has nine replies of its own, which then come round again" (used: u8, first: Sign) {
-  replies = Sign.all.flat_map(sign => List.filled_by(9, i => reply(sign, first, "the pints", i)))
-  expect Set.of(replies).size == 5 * 9
-  expect Sign.all.all(
-    sign => reply(sign, first, "the pints", used) == reply(sign, first, "the pints", used % 9)
-  )
+// It takes a turn or a callback to complicate a thread.
+test "each sign has a reply of its own for every thread that a show can complicate" (first: Sign) {
+  stories = written_stories().filter(it => it.twist.turn is not none or it.callback is not none)
+  expect stories.all(it => it.twist.turn is not none)
+    and Set.of(stories.map(it => copy it.topic)).size == 12
+  replies = Sign.all.flat_map(sign => List.filled_by(12, i => reply(sign, first, "the pints", i)))
+  expect Set.of(replies).size == 5 * 12
 }
 
 test "each sign draws on its own replies" {
@@ -50,7 +51,7 @@ test "every reply has its thread's detail and first sign, fits the caption, and 
   for story in written_stories().filter(it => it.twist.turn is not none) {
     first = story.sign
     for sign in Sign.all.filter(other => other != first) {
-      for used in 0..9 {
+      for used in 0..12 {
         words = reply(sign, first, story.twist.detail, used)
         expect words.contains(story.twist.detail)
         expect [first.meaning, first.quality, first.attitude].any(part => words.contains(part))
@@ -60,5 +61,5 @@ test "every reply has its thread's detail and first sign, fits the caption, and 
     }
   }
 
-  expect Set.of(replies).size == 60 * 4 * 9
+  expect Set.of(replies).size == 60 * 4 * 12
 }

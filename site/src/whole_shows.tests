@@ -32,7 +32,7 @@ fn answer_pattern(line: Line) -> Int? {
 }
 
 fn reply_pattern(line: Line, sign: Sign) -> Int? {
-  for used in 0..9 {
+  for used in 0..12 {
     if Sign.all.any(
       first => patterns.reply(sign, first, line.speech.detail, used) == line.speech.words
     ) {

@@ -75,7 +75,7 @@ const shed = Cue {
       turn: "Edith to June: The shed’s been ticking again. And last night it was four feet nearer the house.",
       payoff: "Walter to Desmond: The shed is a rocket, my boy. Britain will reach the moon, and it will have a lawnmower.",
       topper: "The Russians may get to the moon first. But they won’t have stripes.",
-      details: ["the sounds from the shed", "the ticking", "the lawnmower on the moon"],
+      details: ["the sounds from the shed", "the ticking shed", "the lawnmower on the moon"],
     ),
     applaud: twist(
       title: "Walter’s expedition",

@@ -136,7 +136,7 @@ const proposal = Cue {
       laugh: "Desmond’s tears of laughter",
       gasp: "the locked door",
       applaud: "his two laps of the garden",
-      sigh: "the rain",
+      sigh: "my long gaze at the rain",
       boo: "the spoons",
     },
   ),
