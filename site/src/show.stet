@@ -131,6 +131,15 @@ pub type Show {
       if line.is_reply { owed == line.speech } else { owed is none }
     }
   }
+  // Only a different sign complicates a thread, and the reply goes back from that line's listener.
+  claim every line in @lines {
+    if line.later is some(later) and later.reply is some(reply) {
+      @lines.get(later.thread)?.meaning is some(first)
+        and first.sign != later.sign
+        and reply.speaker == line.speech.listener
+        and reply.listener == line.speech.speaker
+    }
+  }
   // No thread is paid off while it's still owed a reply.
   claim every thread: Int {
     if reply_owed(@lines, thread) is not none { @is_open(thread) }
@@ -250,6 +259,18 @@ pub fn Show.sign_for(self, topic: Str) -> Sign? {
 pub fn Show.thread_of(self, at: Int) -> Int? {
   require 0 <= at < @lines.size
 
+  claim if @lines[at].answers is not none { result == @lines[at].answers }
+  claim if @lines[at].answers is none {
+    (result is not none)
+        == (@lines[..at].any(line => line.topic == @lines[at].topic)
+          and @sign_for(@lines[at].topic) is not none)
+      and if result is some(opened) {
+        opened < at
+          and @lines[opened].topic == @lines[at].topic
+          and @lines[opened].meaning?.sign == @sign_for(@lines[at].topic)
+      }
+  }
+
   line = @lines[at]
   if line.answers is some(thread) { return thread }
   first = try @lines[..at].find_where(other => other.topic == line.topic)
@@ -267,10 +288,15 @@ pub fn Show.thread_on_air(self) -> Int? {
 // How many of its written lines the thread has had.
 pub fn Show.beats_played(self, thread: Int) -> Int { @lines.count(line => line.plays(thread)) }
 
+// The reply that a thread is owed for being complicated, until it's been said.
 pub fn reply_owed(lines: [Line], thread: Int) -> Speech? {
   claim (result is not none)
     == (lines.any(line => line.complicates(thread))
       and not lines.any(line => line.replies_in(thread)))
+
+  claim if result is not none {
+    any line in lines { line.later?.thread == thread and line.later?.reply == result }
+  }
 
   complicated = try lines.find_where(line => line.complicates(thread))
   if lines.any(line => line.replies_in(thread)) { return none }
@@ -420,8 +446,22 @@ pub fn Show.light(edit self, sign: Sign) -> Bool {
     }
   }
 
-  // Otherwise, a scripted line that brings up a topic gets the twist that was written for its sign.
-  // Any other gets that sign's next stock twist, about its own topic and between its own two
+  // A sign that was shown as free adds nothing to what any thread is owed. One that was shown as
+  // costing a line adds just a reply, to its own thread.
+  claim if result and host is not none {
+    every at, line in old @lines {
+      @lines[at].beat_count() == line.beat_count()
+        and @beats_played(at) == old @beats_played(at)
+        and if at == host and old @effect(sign) == :complicates {
+          reply_owed(old @lines, at) is none and reply_owed(@lines, at) is not none
+        } else {
+          reply_owed(@lines, at) == reply_owed(old @lines, at)
+        }
+    }
+  }
+
+  // Off a thread's own lines, a line that brings up a topic gets the twist that was written for its
+  // sign. Any other gets that sign's next stock twist, about its own topic and between its own two
   // actors.
   claim if result and host is none {
     lit = @lines[last]

@@ -54,7 +54,9 @@ pub fn later_signs(show: Show, thread: Int) -> List<Sign> {
   claim result.map(sign => some(sign))
     == show.lines.filter(line => line.later?.thread == thread).map(line => line.sign())
 
-  show.lines.filter(line => line.later?.thread == thread).map(line => line.sign() else panic("it has a later sign"))
+  show.lines
+    .filter(line => line.later?.thread == thread)
+    .map(line => line.sign() else panic("it has a later sign"))
 }
 
 // What's left of a thread's written lines, and any reply.

@@ -42,7 +42,11 @@ const marrow = Cue {
       turn: "Desmond to Edith: Father used to tuck the marrow in at night. I’d listen to the story through the fence.",
       payoff: "Walter to Desmond: I’d take you over a marrow any day, my boy. Over most vegetables, in fact.",
       topper: "I say most vegetables. I won’t lie to you, Desmond, there’s a runner bean that I’m very close to.",
-      details: ["the marrow in the wallet", "the story through the fence", "your lead over the vegetables"],
+      details: [
+        "the marrow in the wallet",
+        "the story through the fence",
+        "your lead over the vegetables",
+      ],
     ),
     boo: twist(
       title: "The marrow protection racket",

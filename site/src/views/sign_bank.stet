@@ -14,8 +14,8 @@ pub view SignBank() {
 
 // On a thread's own line, a sign gives no meaning, so its legend has its price instead.
 table price_for(effect: Effect) -> Text? {
-  :opens => none
-  :plays_up => "free"
+  :opens       => none
+  :plays_up    => "free"
   :complicates => "costs a line"
 }
 
