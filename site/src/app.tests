@@ -175,6 +175,18 @@ fn fits(tab: BrowserTab, width: Int, height: Int) -> Bool {
     and tab.bounding_box(css(".stage")).height >= 120.0
 }
 
+fn cramped_sizes(tab: BrowserTab) -> List<(Int, Int)> {
+  var cramped = List<(Int, Int)>()
+  for width in [320, 360, 430, 568, 667, 844, 932, 1280] {
+    for height in [320, 390, 480, 560, 640, 900] {
+      is_real_size = max(width, height) >= 560
+      if is_real_size and not fits(tab, width, height) { cramped.push((width, height)) }
+    }
+  }
+
+  cramped
+}
+
 test "the controls, stage, words and signs are all in view together, in a window of any shape" {
   set_time_limit(120s)
 
@@ -185,15 +197,19 @@ test "the controls, stage, words and signs are all in view together, in a window
   light(tab, "Sigh")
   skip_to(tab, "Desmond asked me to marry him, and it can never be.")
   tab.click("Applaud")
-  var cramped = List<(Int, Int)>()
-  for width in [320, 360, 430, 568, 667, 844, 932, 1280] {
-    for height in [320, 390, 480, 560, 640, 900] {
-      is_real_size = max(width, height) >= 560
-      if is_real_size and not fits(tab, width, height) { cramped.push((width, height)) }
-    }
-  }
+  expect cramped_sizes(tab) == []
+}
 
-  expect cramped == []
+test "so are a long line and the long answer to its later sign" {
+  set_time_limit(120s)
+  tab = on_air()
+  tab.press("h")
+  skip_to(tab, "June, will you marry me?")
+  light(tab, "Sigh")
+  skip_to(tab, "Desmond asked me to marry him, and it can never be.")
+  light(tab, "Laugh")
+  expect tab.texts(css(".origin")) == ["Complicating: The doomed proposal"]
+  expect cover(tab).char_count() > 95 and cramped_sizes(tab) == []
 }
 
 test "no run of clicks and keys breaks the page" {
