@@ -94,3 +94,16 @@ test "links from before a sign could build on a thread give the same transcripts
   expect codec.hex(digest.digest())
     == "374bd6e7e6a8246a3e3cbdf1cc36009a091ff58b9642641806481f1b245c920a"
 }
+
+// If this fails after a change to the words or the rules, new links that have been sent will
+// change.
+test "links with the new rules keep their transcripts too" {
+  var digest = Sha256()
+  for seed in 0..512 {
+    code = record(performed(drawn_signs(u32(seed), u8(seed / 2))))
+    digest.add("{code}\n{transcript.text(replay(code) else panic("the link was refused"))}")
+  }
+
+  expect codec.hex(digest.digest())
+    == "89502b6e62c0047fec54516f548e7180537452c4b952bafe4bfb46ac4cb99f85"
+}
