@@ -13,13 +13,13 @@ The page is written in Stet, whose pages are experimental. It has only been trie
 
 ## How to use it
 
-Press **Go on air**. After a line, click a sign or press **1** to **5**. A sign that you press during
-a line waits for its end, and pressing it again takes it back.
+Press **Go on air**. After a line, click a sign or press **1** to **5**. A sign that you press
+during a line waits for its end, and pressing it again takes it back.
 
 - **Hold** (H) stops the show after each line, as does hiding the tab. **Next** (N) skips ahead.
   N is the only key that repeats when it’s held down.
 - The board shows each open thread, and what it’s waiting for. A thread’s card and its entry in the
-  credits show the later signs that it has had, in order.
+  credits show the later signs that it has had, in order. Lines owed includes replies.
 - During a thread’s own line, each sign says whether it’s free or costs a line. Once one is lit, the
   caption says whether it played the thread up or complicated it.
 - The credits come with a review, and a transcript to copy or download. Their address is a link to
@@ -32,12 +32,13 @@ a line waits for its end, and pressing it again takes it back.
 ## The rules
 
 1. **A line gets at most one sign.** Its speaker carries straight on to justify it. Unless the line
-   is a thread’s own, that gives it a meaning and opens a thread, which is owed one or two more lines.
+   is a thread’s own, that gives it a meaning and opens a thread, which is owed one or two more
+   lines.
 2. **Later scenes respect a meaning.** A thread’s lines are written for it. Six scripted lines go
    back to an earlier topic, in words that depend on what it meant, and costumes change for good.
 3. **A sign on a thread’s own line goes to that thread.** Those are its ad-libs, and the callback
-   that recalls it. The sign never opens a thread, changes what one means, or reopens one that’s been
-   paid off. It counts for costumes, billing and the headline.
+   that recalls it. The sign never opens a thread, changes what one means, or reopens one that’s
+   been paid off. It counts for costumes, billing and the headline.
    - It **complicates** the thread if that’s still open after the line, was opened by a different
      sign, and hasn’t been complicated before. The line’s listener then owes its speaker a reply,
      which is the thread’s next line, ahead of any turn or payoff.
@@ -46,8 +47,8 @@ a line waits for its end, and pressing it again takes it back.
    can be played, the script goes on.
 5. **The credits list every thread left unresolved,** once each.
 6. **A link always gives the same transcript,** word for word. Links from before rule 3 keep the old
-   rules for reading, reruns and Carry on: every sign opens a thread, with a stock twist on an ad-lib
-   or a callback. Every new show has the new rules, and the code in its link begins with a 2.
+   rules for reading, reruns and Carry on: every sign opens a thread, with a stock twist on an
+   ad-lib or a callback. Every new show has the new rules, and the code in its link begins with a 2.
 
 In more detail:
 
@@ -63,64 +64,82 @@ In more detail:
   two signs, and picks up a detail from the thread’s opening. Neither gives away or contradicts a
   payoff.
 - A laugh at any of the 85 written payoffs has an answer of its own. The other answers and the
-  replies come from patterns, and none returns within eight lightings of its sign. Nobody says the
-  same words twice in a new show.
+  replies come from patterns. An answer’s doesn’t return within eight lightings of its sign, and a
+  reply’s doesn’t return at all. Nobody says the same words twice in a new show.
 
 ## What’s proved, and what’s tested
 
-These are proved for any signs, and any script that ends in scene three with everyone on stage. That
-the play’s scenes are in order is only tested.
+These are proved for any signs, either set of rules, and any script that ends in scene three with
+everyone on stage. That the play’s scenes are in order is only tested.
 
-- A sign is accepted just when the last line has no meaning and the show isn’t over. It opens a
-  thread, and nothing afterward changes that line, or what its topic has come to mean. A line that
-  was let pass never gets a meaning later.
-- A scripted line that brings up a topic gets the twist that was written for its sign. An ad-lib or
-  a callback gets that sign’s next stock twist, made from its own topic and its own two actors.
+- A sign is accepted just when the last line has none and the show isn’t over. Nothing afterward
+  changes that line, or what its topic has come to mean. A line that was let pass never gets a sign
+  later. A show keeps the rules that it began with.
+- In a new show, a sign on a thread’s own line goes to that thread and opens no other. Any other
+  sign opens a thread, as every sign does in an old show. A thread that’s paid off never reopens.
+- A thread on a line that brings up a topic gets the twist that was written for its sign. Any other
+  gets that sign’s next stock twist, made from its line’s topic and two actors.
+- A later sign complicates its thread just when that’s open, was opened by a different sign, and
+  hasn’t been complicated. That adds one reply to what the thread is owed, from the line’s listener
+  to its speaker. Any other adds nothing. The price that’s worked out beforehand says which it is.
+- A laugh at a payoff gets that payoff’s own answer, if it has one. Any other later sign gets its
+  next pattern, given the line’s detail. A reply’s is given the first sign and the cover’s detail.
 - The script’s lines come in order, once each. A callback uses the wording for the sign on its
   topic’s first line, or its plain words if there was none.
-- A thread’s lines are its own twist’s, and keep to its topic: any turn, then the payoff, and then
-  no more. The payoff waits for the scene after its sign, unless that was the last.
+- A thread’s lines keep to its topic. They’re its own twist’s: any turn, then the payoff, and then
+  no more. The payoff waits for the scene after its sign, unless that was the last. A reply is said
+  once, ahead of whichever of those is next, and waits for no scene.
 - An ad-lib’s speaker and listener are on stage. There are at most 5 ad-libs by the end of scene
   one, 14 by the end of scene two, and 26 in all.
 - The next line comes from the oldest thread that can be played, and otherwise from the script. The
   credits roll just when there’s neither. If that’s before 26 ad-libs, every thread was paid off.
-- Every line with a meaning is on just one of the two lists that the board and the credits are drawn
-  from: paid off if it has had all its lines, and unresolved if not. Both lists are oldest first.
-- The board’s two figures are the lines that are still owed, and what’s left of the 26. Whatever a
-  thread is found to be waiting for is really in its way. The thread that’s found for an ad-lib’s
-  caption is the one that it answers, and for a callback’s, the one on its topic’s first line.
+- Every thread is once on just one of the two lists that the board and the credits are drawn from:
+  paid off if it has had all its lines, and unresolved if not. Both lists are oldest first. The list
+  of a thread’s later signs has just those that went to it, in order.
+- The board’s two figures are the lines that are still owed, with replies, and what’s left of the
+  26. Whatever a thread is found to be waiting for is really in its way. The thread that’s found for
+  an ad-lib’s caption is the one that it answers, and for a callback’s, the one on its topic’s first
+  line.
 - The list that the transcript is drawn from has every line once, in order, with its sign and cover.
   The list that a costume is drawn from has just the signs that the actor’s lines have had.
-- A link’s code has a letter for each line’s sign. If a code is accepted, it gives a show of this
-  play, with just those signs on just those lines. One from the credits gives a finished show.
+- A link’s code has a 2 just if its show has the new rules, and then a letter for each line’s sign.
+  If a code is accepted, it gives a show of this play under those rules, with just those signs on
+  just those lines. One from the credits gives a finished show.
 
 The proofs stop at those values. They say nothing of what the page draws or plays, or when it lights
 a sign and moves on. So the rest is only tested:
 
 - **Whole performances** of the real play are compared, line for line, with a plain model that’s
-  given only the signs. It shares the play’s words and the stock twists with the real show.
+  given only the signs and which rules to follow. It shares the play’s words, the stock twists and
+  the patterns with the real show.
 - **The words.** Each topic is brought up once, each callback has different words for each sign, and
-  each sign has eight stock twists of its own, whose payoffs name the topic.
-- **Links.** A show’s code is accepted, at any line or at the credits, and gives that same show. One
-  link is pinned, to warn of a change that would break old ones.
+  each sign has eight stock twists of its own, whose payoffs name the topic. Each detail shares a
+  word with its own line, and has none that its payoff is keeping back. Each of the 85 payoffs has
+  its own answer to a laugh. Every pattern is tried with every detail, and no two come out the same.
+- **Repeats.** In drawn shows, and 25 with a sign on every line, nothing is said twice and no
+  pattern returns within eight lightings of its sign.
+- **Links.** A show’s code is accepted, at any line or at the credits, and gives that same show. The
+  transcripts of 512 old links, which have all 85 payoffs, are pinned to what the old program wrote.
+  So are those of 512 new ones, to warn of a change that would alter them.
 - **Keeping a show.** Each is as it was left, after drawn runs of reloads, reruns, new shows, Back
   and Forward.
 - **Reruns.** A rerun ends with the transcript that was shared, whether it’s left alone or its
   viewer presses keys.
-- **The page.** Three busy shows are read back after every line, for the caption, voice, costumes
-  and board, and at the end for the credits and transcript. Other tests cover the controls, keys
-  that are held down, the timing and the review.
+- **The page.** Three new shows and an old one are read back after every line, for the caption,
+  prices, voice, costumes and board, and at the end for the credits and transcript. Other tests
+  cover the controls, keys that are held down, the timing and the review.
 - **The layout.** The controls, stage, words and signs are in view together in 39 sizes of window.
   In five, the picture has just those who are on stage, at each entrance and exit.
 - **Read aloud.** With a fake voice, two voices never talk at once, whatever the listener presses.
 - **The page’s state** has four `tested claim`s in `broadcast.stet`, which page tests check after
   each event: a rerun matches its original so far, the credits are up just when the show is over,
-  the studio reacts just when the line has a meaning, and the address has the show’s signs. The
+  the studio reacts just when the line has a sign, and the address has the show’s signs. The
   released page doesn’t check them.
 
-No check can tell whether the jokes agree with each other, or are any good. The sound has been
-measured for pitch, level and timing, but nobody has listened to it. **Read aloud** has been tried
-with a fake, and in a browser that has no voices, but never with a real voice.
+No check can tell whether an answer justifies its sign, or whether the jokes agree with each other
+or are any good. The sound has been measured for pitch, level and timing, but nobody has listened to
+it. **Read aloud** has been tried with a fake, and in a browser that has no voices, but never with a
+real voice.
 
 ## The code
 
@@ -129,7 +148,7 @@ It’s all in `site/src`.
 | | |
 |-|-|
 | `show`, `script`, `threads` | The rules |
-| `play/`, `stock` | The words. A link holds only the signs, so changing who says what, or when, can break old links |
+| `play/`, `stock`, `patterns` | The words. A link holds only its rules and signs, so changing who says what, or when, can break links |
 | `broadcast` | The page’s state, its address, and the pace of the show |
 | `notices`, `transcript`, `recording` | The review, the transcript and the link |
 | `stage/`, `views/` | The picture, and the rest of the page |
