@@ -11,6 +11,15 @@ The page is written in Stet, whose pages are experimental. It has only been trie
     stet prove          # proves the claims
     stet release        # writes the site to site/dist
 
+## A question for the owner
+
+**Should a sign be taken back once the actors have built on it?** The ticket takes back the latest
+sign, and says that the play doesn’t go back. But after a gasp at the milk, June’s line about the
+bottles would then belong to no thread, and the show’s link would give a different transcript. Rules
+2, 4 and 6 forbid that, so the button is out of use from the moment that such a line begins, which
+can be the very next one. Allowing it takes either winding the play back, or a new kind of link and
+a rule for the lines that are left over.
+
 ## How to use it
 
 Press **Go on air**. After a line, click a sign or press **1** to **5**. A sign that you press
@@ -18,6 +27,9 @@ during a line waits for its end, and pressing it again takes it back.
 
 - **Hold** (H) stops the show after each line, as does hiding the tab. **Next** (N) skips ahead.
   N is the only key that repeats when it’s held down.
+- **Take back** (T) cancels a sign that’s standing by, or else takes back the latest that was lit. A
+  notice names the sign and whose line it was. The button is out of use when there’s none that it
+  can take back, and in a rerun.
 - The board shows each open thread, and what it’s waiting for. A thread’s card and its entry in the
   credits show the later signs that it has had, in order. Lines owed includes replies.
 - During a thread’s own line, each sign says whether it’s free or costs a line. Once one is lit, the
@@ -35,7 +47,7 @@ during a line waits for its end, and pressing it again takes it back.
    is a thread’s own, that gives it a meaning and opens a thread, which is owed one or two more
    lines.
 2. **Later scenes respect a meaning.** A thread’s lines are written for it. Six scripted lines go
-   back to an earlier topic, in words that depend on what it meant, and costumes change for good.
+   back to an earlier topic, in words that depend on what it meant, and costumes stay changed.
 3. **A sign on a thread’s own line goes to that thread.** Those are its ad-libs, and the callback
    that recalls it. The sign never opens a thread, changes what one means, or reopens one that’s
    been paid off. It counts for costumes, billing and the headline.
@@ -49,6 +61,13 @@ during a line waits for its end, and pressing it again takes it back.
 6. **A link always gives the same transcript,** word for word. Links from before rule 3 keep the old
    rules for reading, reruns and Carry on: every sign opens a thread, with a stock twist on an
    ad-lib or a callback. Every new show has the new rules, and the code in its link begins with a 2.
+7. **The latest sign can be taken back, until a later line depends on it.** The show and its link
+   are then just as if that sign had never been lit. One press takes back one sign at most.
+   - If its line is still on air, the crowd and the actor stop, and the line has a full pause for
+     any sign. Otherwise the line counts as let pass, and whoever is speaking carries on.
+   - A line depends on the sign that opened its thread, and a reply on the sign that called for it.
+     So does a line that was only said because a waiting reply held up that thread’s turn or payoff.
+   - A sign that has to stay keeps all the earlier ones too.
 
 In more detail:
 
