@@ -5,6 +5,7 @@ import random
 import ./cast { Role }
 import ./patterns
 import ./play/saturday
+import ./recording
 import ./rehearsal { drawn_signs, performed }
 import ./script { Cue, Speech, Twist }
 import ./show { LaterSign, Line, Meaning, Rules, Show }
@@ -157,4 +158,57 @@ test "the board's figures foretell the ending" (seed: u32, signed_lines: u8, rul
   can_catch_up = threads.lines_owed(performance) <= threads.lines_to_spare(performance)
   while not performance.is_over { performance.advance() }
   expect threads.unresolved(performance).is_empty() == can_catch_up
+}
+
+fn speeches(lines: [Line]) -> List<Speech> { lines.map(line => line.speech) }
+
+// Takes back all that it can. The model is given the signs that are left, and knows nothing of
+// taking back: a sign can go just if the actors would have said the same lines without it.
+fn check_taking_back(take show: Show) {
+  var signs = List<Sign?>.filled_by(23 + 26, at => show.lines.get(at)?.sign())
+  while signs.find_last_where(sign => sign is not none) is some(latest) {
+    signs[latest] = none
+    before = copy show
+    said = modeled(signs, show.rules).said
+    can_go = speeches(said[..min(said.size, show.lines.size)]) == speeches(show.lines)
+    expect show.take_back() == can_go
+    if not can_go {
+      expect show == before
+      return
+    }
+
+    expect show.lines == said[..show.lines.size]
+    expect recording.resume(recording.record(show)) == show
+  }
+
+  expect not show.take_back()
+}
+
+// The signs stop after `signed_lines`, so that the last of them is tried long after its line too.
+test "a sign can be taken back just when the model says the same lines without it" (
+  seed: u32,
+  eagerness: u8,
+  signed_lines: u8,
+  rules: Rules,
+) {
+  signs = drawn_signs(seed, eagerness)[..Int(signed_lines) % 50]
+  var show = Show(saturday.cues, rules)
+  while not show.is_over {
+    if signs.get(show.lines.size - 1) is some(some(sign)) { expect show.light(sign) }
+    check_taking_back(show)
+    show.advance()
+  }
+}
+
+test "a complication stays once its waiting reply has held up a payoff" {
+  // The clock's turn is the last ad-lib of scene one, and Vera is owed a reply to it. She isn't in
+  // the garden, but Walter and Desmond are, and could have paid the clock off.
+  var show = recording.resume("2gollogologooo") else panic("the link was refused")
+  expect show.lines[9].speech.words.starts_with("Is Walter still doing the one about the clock?")
+  expect show.last_line().topic == "the marrow" and show.line_to_take_back() == 9
+  check_taking_back(show)
+
+  show.advance()
+  expect show.last_line().topic == "the shed" and show.line_to_take_back() is none
+  check_taking_back(show)
 }

@@ -69,6 +69,9 @@ pub fn Line.beat_count(self) -> Int {
 
 pub fn Line.sign(self) -> Sign? { @meaning?.sign else @later?.sign }
 
+// The same line, with no sign.
+spec fn Line.let_pass(self) -> Line { Line { ..self, meaning: none, later: none } }
+
 // What the speaker carries straight on with, if the line gets a sign.
 pub fn Line.cover(self) -> Text? {
   claim (result is none) == (@sign() is none)
@@ -186,9 +189,15 @@ pub type Show {
   claim if @is_over and @lines.size < @script.size + ad_lib_limit {
     every thread in 0..@lines.size { not @is_open(thread) }
   }
-  // No method rewrites the script, unsays a line, or changes a sign once it's been given.
+  // No method rewrites the script, or unsays a line.
   claim every method {
-    @script == old @script and @lines.size >= old @lines.size and every at, line in old @lines {
+    @script == old @script
+      and @lines.size >= old @lines.size
+      and every at, line in old @lines { @lines[at].let_pass() == line.let_pass() }
+  }
+  // Once a sign has been given, it stays as it is unless it's taken back.
+  claim every method except [take_back] {
+    every at, line in old @lines {
       @lines[at] == Line {
         ..line,
         meaning: line.meaning else @lines[at].meaning,
@@ -206,7 +215,9 @@ pub type Show {
   claim every method { @rules == old @rules }
   // Once the next line has been said, it's too late to give a line a sign.
   claim every method {
-    every at in 0..old @lines.size - 1 { @lines[at] == (old @lines)[at] }
+    every at in 0..old @lines.size - 1 {
+      @lines[at] == (old @lines)[at] or @lines[at].sign() is none
+    }
   }
   // No method lets the script, or a younger thread, go ahead of the oldest that can be played.
   claim every method {
@@ -342,8 +353,12 @@ pub fn Show.obstacle(self, beat: Beat) -> Obstacle? {
       and not @cue().on_stage.has(role)
   }
 
-  cue = @cue()
-  if @ad_lib_count() >= cue.scene.allowance { return :no_time }
+  obstacle_after(@cue(), @ad_lib_count(), beat)
+}
+
+// `cue` is the last scripted line that was said, and `ad_libs` is how many there have been.
+fn obstacle_after(cue: Cue, ad_libs: Int, beat: Beat) -> Obstacle? {
+  if ad_libs >= cue.scene.allowance { return :no_time }
   if cue.scene.number < beat.earliest.number { return :too_soon(beat.earliest) }
   if not cue.on_stage.has(beat.speech.speaker) { return :off_stage(beat.speech.speaker) }
   if not cue.on_stage.has(beat.speech.listener) { return :off_stage(beat.speech.listener) }
@@ -532,6 +547,58 @@ fn Show.meaning_for(self, sign: Sign) -> Meaning {
   used =
     @lines.count(other => other.meaning is some(given) and given.is_stock and given.sign == sign)
   Meaning { sign, twist: stock.twist(sign, line.speech, line.topic, used), is_stock: true }
+}
+
+// The line with the latest sign, if that can still be taken back.
+pub fn Show.line_to_take_back(self) -> Int? {
+  // It's never any sign but the latest.
+  claim if result is some(lit) {
+    @lines.get(lit)?.sign() is not none
+      and every at in lit + 1..@lines.size { @lines[at].sign() is none }
+  }
+
+  // A sign on the last line can always be taken back, until the credits roll.
+  claim if @is_over { result is none }
+  claim if not @is_over and @last_line().sign() is not none { result == @lines.size - 1 }
+
+  if @is_over { return none }
+  lit = try @lines.find_last_where(line => line.sign() is not none)
+  for at in lit + 1..@lines.size {
+    if @depends_on(at, lit) { return none }
+  }
+
+  lit
+}
+
+// Whether the line at `at` would have been a different one, without the latest sign, at `lit`.
+fn Show.depends_on(self, at: Int, lit: Int) -> Bool {
+  later = @lines[lit].later else return @thread_of(at) == lit
+  if later.reply is none { return false }
+  if @lines[at].answers is some(thread) and thread <= later.thread { return thread == later.thread }
+
+  // While a reply waits, it holds up its thread's next written line, which might have gone here.
+  held_up = @lines[later.thread].beat(@beats_played(later.thread)) else return false
+  ad_libs = @lines[..at].count(line => line.answers is not none)
+  obstacle_after(@script[at - ad_libs - 1], ad_libs, held_up) is none
+}
+
+// Leaves the line with the latest sign as if it had been let pass. Returns false if there's no
+// sign that can be taken back.
+pub fn Show.take_back(edit self) -> Bool {
+  spec lit = old @line_to_take_back()
+  claim result == (lit is not none)
+  claim never panics
+
+  // Just that one sign goes, and the play stays where it is.
+  claim @lines.size == old @lines.size and @place == old @place and @is_over == old @is_over
+  claim every at, line in old @lines {
+    @lines[at] == if at == lit { line.let_pass() } else { line }
+  }
+
+  edit line = @lines[@line_to_take_back() else return false]
+  line.meaning = none
+  line.later = none
+  true
 }
 
 // Says the next line, or rolls the credits if there's nothing left that can be said.

@@ -154,3 +154,61 @@ test "a reply goes back from the listener, ahead of a turn that's still owed" {
   expect reply.is_reply and reply.speech.speaker == :walter and reply.speech.listener == :edith
   expect words(show)[3..] == ["milk gasp turn", "milk gasp payoff"]
 }
+
+// The sketch with a line on air for each entry of `signs`.
+fn played_so_far(signs: [Sign?], rules: Rules = :building) -> Show {
+  var show = sketch(rules)
+  for at, sign in signs {
+    if at > 0 { show.advance() }
+    if sign is some(lit) { expect show.light(lit) }
+  }
+
+  show
+}
+
+test "signs are taken back one at a time, latest first, and the play stays where it is" {
+  var show = played_so_far([:gasp, :boo])
+  expect show.take_back() and show == played_so_far([:gasp, none])
+  expect show.take_back() and show == played_so_far([none, none])
+  expect not show.take_back() and show == played_so_far([none, none])
+}
+
+test "a line whose sign was taken back can have another" {
+  var show = played_so_far([:laugh])
+  expect show.take_back() and show.light(:gasp) and show == played_so_far([:gasp])
+}
+
+test "a sign stays once its thread has had a line, and so do the signs before it" {
+  // The third line is the shed's turn, and the milk's is still waiting for June.
+  var show = played_so_far([:gasp, :laugh, none], each(Rules.building, :separate))
+  before = copy show
+  expect not show.take_back() and show == before
+}
+
+test "a sign stays once a callback has recalled it" {
+  wordings = BySign<Text> { laugh: "funny", gasp: "odd", applaud: "fine", sigh: "sad", boo: "bad" }
+  var show = Show([
+    cue(:kitchen, [:edith, :walter], "milk", fresh("milk", :june)),
+    cue(:parlour, Role.all, "milk", :callback(wordings, details: wordings)),
+  ])
+
+  expect show.light(:gasp)
+  show.advance()
+  expect words(show) == ["milk", "odd"] and not show.take_back()
+}
+
+test "a complication can be taken back until its reply, and a sign that plays up at any time" {
+  // The fourth line is the milk's turn.
+  var complicated = played_so_far([:gasp, none, none, :boo])
+  expect complicated.take_back() and complicated == played_so_far([:gasp, none, none, none])
+  expect played_so_far([:gasp, none, none, :boo, none]).line_to_take_back() is none
+
+  var played_up = played_so_far([:gasp, none, none, :gasp, none, none, none])
+  expect played_up.last_line().speech.words == "milk gasp payoff" and played_up.take_back()
+  expect played_up == played_so_far([:gasp, none, none, none, none, none, none])
+}
+
+test "nothing can be taken back once the credits roll" {
+  var show = played([:gasp, none, none, :gasp])
+  expect not show.take_back() and show == played([:gasp, none, none, :gasp])
+}
