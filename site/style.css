@@ -42,6 +42,11 @@ body { color: var(--cream); background: var(--house) }
   .floor { grid-template-rows: min(64vw, 45dvh) }
 }
 
+/* On a narrow phone the controls take two rows, so the stage gives way to keep the signs in view. */
+@media (max-width: 30rem) {
+  .floor { grid-template-rows: clamp(7.5rem, 100dvh - 22rem, min(64vw, 45dvh)) }
+}
+
 /* A phone that's held sideways has the caption beside the stage, to leave room for the signs. */
 @media (max-height: 35rem) and (orientation: landscape) {
   .studio { display: block; height: auto; min-height: 0 }

@@ -17,7 +17,7 @@ with Loudspeaker = WebAudio {}
 
 const config = site.Config { base: "./" }
 
-type Key = light(Sign) | hold | next | mute
+type Key = light(Sign) | hold | next | take_back | mute
 
 fn commands() -> List<Command<Key>> {
   var found = Sign.all.map(sign => Command {
@@ -30,6 +30,7 @@ fn commands() -> List<Command<Key>> {
   if broadcast.is_on_air {
     found.push(Command { id: :hold, label: "Hold", keys: "h" })
     found.push(Command { id: :next, label: "Next", keys: "n" })
+    found.push(Command { id: :take_back, label: "Take back", keys: "t" })
   }
 
   found
@@ -40,6 +41,7 @@ fn obey(key: Key) {
     :light(sign) => broadcast.press(sign)
     :hold => broadcast.toggle_hold()
     :next => broadcast.skip()
+    :take_back => broadcast.take_back()
     :mute => mixer.toggle_mute()
   }
 }

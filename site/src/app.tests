@@ -212,6 +212,15 @@ test "so are a long line and the long answer to its later sign" {
   expect cover(tab).char_count() > 95 and cramped_sizes(tab) == []
 }
 
+test "so are they in a rerun, which has the most controls" {
+  set_time_limit(120s)
+  tab = open_tab("/?signs=2goooooooooooooooooooooooo")
+  tab.click("Watch the rerun")
+  tab.click("Next")
+  tab.press("h")
+  expect tab.count(css("#desk button")) == 6 and cramped_sizes(tab) == []
+}
+
 test "no run of clicks and keys breaks the page" {
   set_time_limit(120s)
   open_tab(each("/", "/?signs=goooooooooooooooooooooooo")).run_random_steps(60)

@@ -1,9 +1,10 @@
 // The live broadcast: the show, and how far the studio has got with its last line.
 import router
 import tab
+import widgets/toasts
 import ./play/saturday
 import ./recording
-import ./show { Show }
+import ./show { Line, Show }
 import ./signs { Sign }
 import ./sound/mixer
 import ./threads
@@ -67,6 +68,10 @@ pub live reaction: Sign? = if @phase is :titles | :reaction { @lit } else { none
 pub live takes_sign = @original is none and @phase is :line | :pause
 pub live is_waiting_for_sign = @takes_sign and @phase == :pause
 
+pub live can_take_back = @is_on_air
+  and @original is none
+  and (@armed is not none or @performance.line_to_take_back() is not none)
+
 // Each show has its own place in the tab's history, so Back returns to the one before.
 pub fn start() {
   @original = none
@@ -121,6 +126,27 @@ action warm_up(sign: Sign) {
   mixer.react(sign)
   await sleep(reaction_time)
   @warming_up = none
+}
+
+// Cancels a sign that's standing by, or else takes back the latest that was lit.
+pub fn take_back() {
+  if not @can_take_back { return }
+  if @armed.take() is some(sign) { return announce_taken_back(sign, @line) }
+
+  at = @performance.line_to_take_back() else return
+  taken = copy @performance.lines[at]
+  if not @performance.take_back() { return }
+  keep_address()
+  announce_taken_back(taken.sign() else panic("only a lit line is taken back"), taken)
+
+  // If the play has moved on, whoever is speaking carries on.
+  if at < @performance.lines.size - 1 { return }
+  mixer.hush()
+  @phase = :pause
+}
+
+fn announce_taken_back(sign: Sign, line: Line) {
+  toasts.show("{sign.label} was taken back from {line.speech.speaker.called}’s line.", duration: 3s)
 }
 
 pub fn toggle_hold() { @is_holding = not @is_holding }

@@ -1,38 +1,15 @@
 // Signs on a thread's own lines, worked from the page. Lines are counted from 1, ad-libs included.
 import test_tabs { BrowserTab, css, open_tab }
 import ./sound/loudspeaker { Loudspeaker }
-import ./studio { Silence, cover, light, on_air, perform, words }
+import ./studio {
+  Silence, cards, cover, finish, go_to_line, light, light_at, on_air, owed, prices, words,
+}
 
 with test_tabs, Loudspeaker = Silence {}
 
-// The address has a letter for each line so far, after the mark for the new rules.
-fn line_number(tab: BrowserTab) -> Int { tab.address().size - "/?so-far=2".size }
-
-fn go_to_line(tab: BrowserTab, number: Int) {
-  while line_number(tab) < number or tab.count(css(".scene-card")) == 1 { tab.press("n") }
-  expect line_number(tab) == number
-}
-
-fn light_at(tab: BrowserTab, number: Int, sign: Str) {
-  go_to_line(tab, number)
-  light(tab, sign)
-}
-
 fn origin(tab: BrowserTab) -> Text { tab.texts(css(".origin")).join("") }
 
-fn owed(tab: BrowserTab) -> Text { tab.texts(css(".budget dd"))[0] }
-
-fn prices(tab: BrowserTab) -> List<Text> { tab.texts(css(".sign .price")) }
-
 const all_free = List<Text>.filled(5, "free")
-
-fn cards(tab: BrowserTab) -> List<Text> { tab.texts(css(".open .title")) }
-
-// Lets the rest of the show go by, and returns how many lines it had.
-fn finish(tab: BrowserTab) -> Int {
-  perform(tab, "")
-  tab.count(css(".paper .speech"))
-}
 
 test "a laugh at a payoff is free, and gets an answer that was written for it" {
   tab = on_air()

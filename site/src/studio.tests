@@ -35,6 +35,12 @@ pub fn words(tab: BrowserTab) -> Text { tab.texts(css(".words")).join("") }
 
 pub fn cover(tab: BrowserTab) -> Text { tab.texts(css(".caption .cover")).join("") }
 
+pub fn owed(tab: BrowserTab) -> Text { tab.texts(css(".budget dd"))[0] }
+
+pub fn prices(tab: BrowserTab) -> List<Text> { tab.texts(css(".sign .price")) }
+
+pub fn cards(tab: BrowserTab) -> List<Text> { tab.texts(css(".open .title")) }
+
 pub fn wait_for_pause(tab: BrowserTab) {
   expect becomes_true(20s, () => tab.count(css(".sign.ready")) == 5)
 }
@@ -55,6 +61,19 @@ pub fn skip_to(tab: BrowserTab, opening: Str) {
   panic("that line never came")
 }
 
+// A new show's address has a letter for each line so far, after the mark for the new rules.
+fn line_number(tab: BrowserTab) -> Int { tab.address().size - "/?so-far=2".size }
+
+pub fn go_to_line(tab: BrowserTab, number: Int) {
+  while line_number(tab) < number or tab.count(css(".scene-card")) == 1 { tab.press("n") }
+  expect line_number(tab) == number
+}
+
+pub fn light_at(tab: BrowserTab, number: Int, sign: Str) {
+  go_to_line(tab, number)
+  light(tab, sign)
+}
+
 // Plays a whole show. `keys` has a sign's number for each line, or a dash to let the line go.
 pub fn perform(tab: BrowserTab, keys: Str) {
   var at = 0
@@ -71,6 +90,12 @@ pub fn perform(tab: BrowserTab, keys: Str) {
 
     tab.press("n")
   }
+}
+
+// Lets the rest of the show go by, and returns how many lines it had.
+pub fn finish(tab: BrowserTab) -> Int {
+  perform(tab, "")
+  tab.count(css(".paper .speech"))
 }
 
 // Lights a sign on every line that brings up something new, from the first to the wireless. That's

@@ -32,4 +32,10 @@ h1 span { color: var(--tint) }
 @media (max-width: 56rem) {
   header { justify-content: space-between }
   .controls { width: 100%; justify-content: space-between }
+  .controls button { padding-inline: 0.35rem }
+}
+
+/* Where they won't fit in one row, they go three to a row, so that the pace controls stay together. */
+@media (max-width: 26rem) {
+  .controls button { min-width: 26% }
 }

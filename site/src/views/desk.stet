@@ -28,6 +28,7 @@ pub view Desk() {
   </header>
 }
 
+// Take back is never `disabled`, since its last press would then take the keyboard's focus from it.
 view PaceControls() {
   <button
     class="ghost small"
@@ -41,6 +42,15 @@ view PaceControls() {
   <button class="ghost small" aria-keyshortcuts="n" on.click={broadcast.skip()}>
     <Icon name={icons.step_forward}/>
     "Next"
+  </button>
+  <button
+    class="ghost small"
+    aria-disabled={not broadcast.can_take_back}
+    aria-keyshortcuts="t"
+    on.click={broadcast.take_back()}
+  >
+    <Icon name={icons.undo_2}/>
+    "Take back"
   </button>
   if broadcast.original is not none {
     <button class="ghost small" on.click={broadcast.leave_rerun()}>"Leave the rerun"</button>
