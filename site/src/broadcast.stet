@@ -142,6 +142,7 @@ pub fn take_back() {
   // If the play has moved on, whoever is speaking carries on.
   if at < @performance.lines.size - 1 { return }
   mixer.hush()
+  mixer.hush_crowd()
   @phase = :pause
 }
 

@@ -13,6 +13,7 @@ pub Silence is Loudspeaker {
   fn read_aloud(self, _role: Role, _words: Str) {}
   fn is_reading(self) -> Bool { @never_stops_reading }
   fn hush(self) {}
+  fn hush_crowd(self) {}
   fn set_muted(self, _is_muted: Bool) {}
 }
 

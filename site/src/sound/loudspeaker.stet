@@ -17,6 +17,7 @@ pub port Loudspeaker {
 
   // Cuts off the actor or the organ, and leaves the crowd to finish.
   hush()
+  hush_crowd()
   set_muted(is_muted: Bool)
 }
 
@@ -25,6 +26,9 @@ data Wiring { context: AudioContext, input: GainNode, volume: GainNode }
 
 var wired: Wiring? = none
 var soloist: AudioBufferSourceNode? = none
+
+// Reactions can overlap, so they all go through this, until it's faded out and replaced.
+var crowd_fader: GainNode? = none
 
 pub data WebAudio {}
 
@@ -40,9 +44,14 @@ pub WebAudio is Loudspeaker {
     if wiring.context.state != :running { resume(wiring.context) }
     recorded = clips.render(clip)
     source = AudioBufferSourceNode(wiring.context, buffer: buffer_of(recorded.left, recorded.right))
-    source.connect(wiring.input)
+    if clip is :reaction(..) {
+      source.connect(fader_for_crowd(wiring))
+    } else {
+      source.connect(wiring.input)
+      loudspeaker.soloist = source
+    }
+
     source.start()
-    if clip is not :reaction(..) { loudspeaker.soloist = source }
   }
 
   fn read_aloud(self, role: Role, words: Str) {
@@ -61,6 +70,12 @@ pub WebAudio is Loudspeaker {
   fn hush(self) {
     if window.supports("speechSynthesis") { window.speech_synthesis.cancel() }
     if loudspeaker.soloist.take() is some(source) { source.stop() }
+  }
+
+  fn hush_crowd(self) {
+    wiring = loudspeaker.wired else return
+    fader = loudspeaker.crowd_fader.take() else return
+    fader.gain.set_target_at_time(0.0, wiring.context.current_time, 0.01)
   }
 
   fn set_muted(self, is_muted: Bool) {
@@ -95,6 +110,14 @@ fn wire_up() -> Wiring {
   limiter.connect(volume)
   volume.connect(context.destination)
   Wiring { context, input, volume }
+}
+
+fn fader_for_crowd(wiring: Wiring) -> GainNode {
+  if @crowd_fader is some(fader) { return fader }
+  fader = GainNode(wiring.context)
+  fader.connect(wiring.input)
+  @crowd_fader = fader
+  fader
 }
 
 fn buffer_of(left: [F64], right: [F64], rate: F64 = sample_rate) -> AudioBuffer {

@@ -1,5 +1,5 @@
 import test_tabs { css, role }
-import ../studio { on_air, perform }
+import ../studio { light, on_air, perform }
 
 test "the real Web Audio plays every kind of sound without an error" with test_tabs {
   set_time_limit(120s)
@@ -8,4 +8,13 @@ test "the real Web Audio plays every kind of sound without an error" with test_t
   tab.click("Mute")
   perform(tab, "123---4-5")
   expect tab.count(css(".resolved li")) == 5 and tab.count(role(:alert)) == 0
+}
+
+test "it cuts the crowd off without an error too, and plays the next" with test_tabs {
+  set_time_limit(120s)
+  tab = on_air()
+  light(tab, "Laugh")
+  tab.click("Take back")
+  tab.click("Gasp")
+  expect tab.texts(css(".lit .lamp")) == ["Gasp"] and tab.count(role(:alert)) == 0
 }

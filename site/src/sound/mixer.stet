@@ -69,3 +69,5 @@ fn read_aloud(role: Role, words: Text) -> Bool {
 }
 
 pub fn hush() { Loudspeaker.hush() }
+
+pub fn hush_crowd() { Loudspeaker.hush_crowd() }

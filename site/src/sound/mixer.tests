@@ -20,6 +20,30 @@ test "the crowd is heard once for each sign that's lit, and not for one that's r
   expect reactions() == [:boo, :sigh]
 }
 
+test "the crowd is cut off when the sign that's on air is taken back, and by nothing else" {
+  tab = on_air()
+  light(tab, "Gasp")
+  tab.click("Next")
+  tab.click("Sigh")
+  tab.press("t")
+  tab.press("t")
+  light(tab, "Boo")
+  expect Loudspeaker.hush_crowd.calls.is_empty()
+  tab.press("t")
+  expect Loudspeaker.hush_crowd.calls.size == 1
+}
+
+test "a justification is never heard if its sign is taken back while the crowd reacts" {
+  tab = on_air()
+  tab.press("h")
+  tab.click("Laugh")
+  tab.click("Next")
+  clips = Loudspeaker.play.calls.size
+  tab.press("t")
+  wait(1m)
+  expect Loudspeaker.hush_crowd.calls.size == 1 and Loudspeaker.play.calls.size == clips
+}
+
 test "the crowd can be warmed up before the show" {
   tab = open_tab("/")
   tab.click("Applaud")

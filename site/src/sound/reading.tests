@@ -2,6 +2,7 @@
 import random
 import test_tabs { BrowserTab, css, open_tab, wait }
 import ../cast { Role }
+import ../studio { light }
 import ./clips { Clip }
 import ./loudspeaker { Loudspeaker }
 
@@ -13,6 +14,7 @@ type Reader { is_prompt: Bool, looks_left: Int = 0 }
 
 Reader is Loudspeaker {
   fn wake(self) {}
+  fn hush_crowd(self) {}
   fn set_muted(self, _is_muted: Bool) {}
   fn hush(edit self) { @looks_left = 0 }
 
@@ -77,6 +79,17 @@ test "a prompt voice has the stage to itself and is never denied, whatever the l
     with Loudspeaker = Reader { is_prompt: true } {
   tab = start_reading()
   always(() => not tab.has_text(css(".studio"), "no voice"), () => fidget(tab, each(1, 2, 3)))
+}
+
+test "a voice stops reading a justification that's taken back, before the next is read"
+    with Loudspeaker = Reader { is_prompt: true } {
+  tab = start_reading()
+  light(tab, "Laugh")
+  tab.press("t")
+  tab.click("Gasp")
+  wait(3s)
+  expect Loudspeaker.read_aloud.calls.map(call => call.args.words.first_bytes(12))
+    == ["We’re out ", "Out of milk!", "That’s nin"]
 }
 
 test "a late voice never talks over another, whatever the listener does"
