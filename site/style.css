@@ -37,8 +37,14 @@ body { color: var(--cream); background: var(--house) }
 
 .floor { display: grid; grid-template: minmax(0, 1fr) / 100%; overflow: hidden }
 
+/* In the corner, a notice would hide the signs just as they're needed. So during the show the
+   newest one goes over the stage. */
+.studio:has(.on-air) .toasts { --toasts-inset: 3.5rem auto auto 0.5rem }
+.studio:has(.on-air) .toast ~ .toast { display: none }
+
 @media (max-width: 56rem) {
   .studio { display: block; height: auto }
+  .studio:has(.on-air) .toasts { --toasts-inset: 6.25rem auto auto 0.5rem }
   .floor { grid-template-rows: min(64vw, 45dvh) }
 }
 
@@ -52,6 +58,7 @@ body { color: var(--cream); background: var(--house) }
   .studio { display: block; height: auto; min-height: 0 }
   .floor { grid-template: max(10rem, 100dvh - 10rem) / minmax(0, 4fr) minmax(0, 5fr) }
   .floor > :nth-child(n + 3) { grid-column: 1 / -1 }
+  .studio:has(.on-air) .toasts { --toasts-inset: 4.5rem auto auto 0.5rem; max-width: 40vw }
 }
 
 @media (prefers-reduced-motion: reduce) {

@@ -175,16 +175,19 @@ fn fits(tab: BrowserTab, width: Int, height: Int) -> Bool {
     and tab.bounding_box(css(".stage")).height >= 120.0
 }
 
-fn cramped_sizes(tab: BrowserTab) -> List<(Int, Int)> {
-  var cramped = List<(Int, Int)>()
+fn window_sizes() -> List<(Int, Int)> {
+  var sizes = List<(Int, Int)>()
   for width in [320, 360, 430, 568, 667, 844, 932, 1280] {
     for height in [320, 390, 480, 560, 640, 900] {
-      is_real_size = max(width, height) >= 560
-      if is_real_size and not fits(tab, width, height) { cramped.push((width, height)) }
+      if max(width, height) >= 560 { sizes.push((width, height)) }
     }
   }
 
-  cramped
+  sizes
+}
+
+fn cramped_sizes(tab: BrowserTab) -> List<(Int, Int)> {
+  window_sizes().filter(((width, height)) => not fits(tab, width, height))
 }
 
 test "the controls, stage, words and signs are all in view together, in a window of any shape" {
@@ -219,6 +222,26 @@ test "so are they in a rerun, which has the most controls" {
   tab.click("Next")
   tab.press("h")
   expect tab.count(css("#desk button")) == 6 and cramped_sizes(tab) == []
+}
+
+test "the newest notice is over the stage, where it hides no control, words or sign" {
+  set_time_limit(120s)
+  tab = on_air()
+  tab.press("h")
+  tab.set_reduced_motion(true)
+  skip_to(tab, "June, will you marry me?")
+  wait_for_pause(tab)
+  for sign in ["Boo", "Sigh", "Applaud"] {
+    tab.click(sign)
+    tab.press("t")
+  }
+
+  for (width, height) in window_sizes() {
+    tab.resize(width, height)
+    notice = tab.bounding_box(css(".toasts"))
+    expect tab.is_visible("Applaud was taken back from Desmond’s line.")
+    expect is_inside(notice, tab.bounding_box(css(".stage")))
+  }
 }
 
 test "no run of clicks and keys breaks the page" {
