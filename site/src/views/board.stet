@@ -27,6 +27,10 @@ view Instructions() {
       <b>"Mind the clock."</b>
       " They have only so many lines to spare, and the credits list whatever is left hanging."
     </li>
+    <li>
+      <b>"Wrong sign?"</b>
+      " Take back removes the latest one, until a later line depends on it."
+    </li>
   </ol>
   if broadcast.unfinished?.rules == :separate {
     <p class="aside">
@@ -38,7 +42,8 @@ view Instructions() {
   </p>
   <p class="aside wide-only">
     <KeyCaps keys="1"/> " to " <KeyCaps keys="5"/> " light the signs, "
-    <KeyCaps keys="h"/> " holds after each line, and " <KeyCaps keys="n"/> " skips ahead."
+    <KeyCaps keys="h"/> " holds after each line, " <KeyCaps keys="n"/> " skips ahead, and "
+    <KeyCaps keys="t"/> " takes a sign back."
   </p>
 }
 

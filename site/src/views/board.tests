@@ -99,3 +99,10 @@ test "the instructions give the new rules, and say when the show that's waiting 
     and tab.has_text(css(".steps"), "complicates it")
   expect tab.has_text(css("aside"), "has the old rules") == is_old
 }
+
+test "the instructions mention Take back, and its key" {
+  tab = open_tab("/")
+  expect tab.has_text(css(".steps"), "Take back removes the latest one")
+  expect tab.texts(css("aside kbd")).last() == "T"
+    and tab.has_text(css("aside"), "takes a sign back")
+}
