@@ -80,10 +80,11 @@ test "a rerun is the show that was shared, whatever its viewer does" {
   tab.click("Watch the rerun")
   var dice = random.new(seed)
   while tab.count(css(".credits")) == 0 {
-    match dice.below(6) {
+    match dice.below(7) {
       0 => tab.press("h")
       1 => tab.press("{1 + dice.below(5)}")
       2 => wait(100ms * dice.below(60))
+      3 => tab.press("t")
       else => tab.press("n")
     }
   }

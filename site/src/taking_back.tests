@@ -1,9 +1,14 @@
 // Take back, worked from the page. Lines are counted from 1, ad-libs included.
+import random
 import test_tabs { BrowserTab, becomes_true, css, open_tab, wait }
+import ./play/saturday
+import ./recording
+import ./show { Rules, Show }
+import ./signs { Sign }
 import ./sound/loudspeaker { Loudspeaker }
 import ./studio {
-  Silence, cards, cover, finish, go_to_line, light, light_at, on_air, owed, prices, wait_for_pause,
-  words,
+  Silence, cards, cover, finish, go_to_line, light, light_at, old_show_on_air, on_air, owed, prices,
+  wait_for_pause, words,
 }
 import ./timing
 
@@ -212,4 +217,41 @@ test "an earlier line's sign doesn't lengthen this line's pause, or cut a scene'
   expect cards(tab) == [] and tab.count(css(".sign.ready")) == 5
   wait(900ms)
   expect words(tab).starts_with("I’d show you the shed")
+}
+
+// The link is replayed from the signs that were kept, so its page never saw the others.
+test "a show with many signs taken back ends just as its link does, with no trace of them" {
+  set_time_limit(120s)
+  (seed, rules) = each((1, Rules.building), (2, Rules.building), (3, Rules.separate))
+  tab = if rules == :building { on_air() } else { old_show_on_air() }
+  var dice = random.new(seed), show = Show(saturday.cues, rules), taken_back = 0
+  tab.press("h")
+  while not show.is_over {
+    if tab.count(css(".scene-card")) == 1 { tab.click("Next") }
+    match dice.below(5) {
+      0 | 1 => {
+        sign = Sign.all[dice.below(5)]
+        wait(20s)
+        tab.click(sign.label)
+        _ = show.light(sign)
+      }
+      2 => {
+        could = not is_out_of_use(tab)
+        tab.press("t")
+        expect show.take_back() == could
+        if could { taken_back += 1 }
+      }
+      else => {
+        wait(20s)
+        tab.press("n")
+        show.advance()
+      }
+    }
+
+    expect tab.address().ends_with("={recording.record(show)}")
+  }
+
+  wait(5s)
+  expect taken_back >= 5 and tab.count(css(".paper .covered")) >= 3
+  expect open_tab(tab.address(), browser: "friend").screen() == tab.screen()
 }

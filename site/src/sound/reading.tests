@@ -64,12 +64,13 @@ fn fidget(tab: BrowserTab, seed: u32) {
   var dice = random.new(seed)
   for _ in 0..120 {
     if tab.count(css(".credits")) == 1 { tab.click("Put on a new show") }
-    match dice.below(10) {
+    match dice.below(11) {
       0 | 1 | 2 => tab.press("m")
       3 | 4 => tab.press("n")
       5 => tab.press("{1 + dice.below(5)}")
       6 => tab.click("Read aloud")
       7 => wait(100ms * dice.below(60))
+      8 => tab.press("t")
       else => wait(50ms * dice.below(10))
     }
   }
