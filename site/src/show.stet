@@ -97,6 +97,18 @@ spec fn Line.follows(self, cue: Cue) -> Bool {
     and @topic == cue.topic
 }
 
+// Whether the thread's next line could have been played, when just these lines had been said.
+spec fn could_play(script: [Cue], said: [Line], thread: Int) -> Bool {
+  cue = script.get(said.count(line => line.answers is none) - 1) else return false
+  written = said.get(thread)?.beat(said.count(line => line.plays(thread))) else return false
+  reply = reply_owed(said, thread)
+  speech = reply else written.speech
+  (reply is not none or cue.scene.number >= written.earliest.number)
+    and cue.on_stage.has(speech.speaker)
+    and cue.on_stage.has(speech.listener)
+    and said.count(line => line.answers is not none) < cue.scene.allowance
+}
+
 // `place` is the position in the script of the last scripted line that was said.
 pub type Show {
   pub readonly script: Script,
@@ -182,6 +194,10 @@ pub type Show {
   }
   claim every at, line in @lines {
     if @rules == :building and line.meaning is not none { @thread_of(at) is none }
+  }
+  // Going by the signs that stand, no line ever went ahead of an older thread that could be played.
+  claim every at, line in @lines {
+    every thread in 0..(line.answers else at) { not could_play(@script, @lines[..at], thread) }
   }
   // The credits never cut the script short.
   claim if @is_over { @place == @script.size - 1 }
@@ -557,9 +573,27 @@ pub fn Show.line_to_take_back(self) -> Int? {
       and every at in lit + 1..@lines.size { @lines[at].sign() is none }
   }
 
+  // No later line depends on it. So none is left without its thread, and no reply without its sign.
+  claim if result is some(lit) {
+    every at in lit + 1..@lines.size {
+      not @depends_on(at, lit)
+        and @thread_of(at) != lit
+        and if @lines[at].answers is some(thread) { not @lines[lit].complicates(thread) }
+    }
+  }
+
   // A sign on the last line can always be taken back, until the credits roll.
   claim if @is_over { result is none }
   claim if not @is_over and @last_line().sign() is not none { result == @lines.size - 1 }
+
+  // So can one that played a thread up, and one that opened a thread until that has had a line.
+  claim if not @is_over and @lines.find_last_where(line => line.sign() is not none) is some(lit) {
+    if @lines[lit].later is some(later) {
+      if later.reply is none { result == lit }
+    } else {
+      (result == lit) == every at in lit + 1..@lines.size { @thread_of(at) != lit }
+    }
+  }
 
   if @is_over { return none }
   lit = try @lines.find_last_where(line => line.sign() is not none)
@@ -572,14 +606,16 @@ pub fn Show.line_to_take_back(self) -> Int? {
 
 // Whether the line at `at` would have been a different one, without the latest sign, at `lit`.
 fn Show.depends_on(self, at: Int, lit: Int) -> Bool {
+  require 0 <= lit < at < @lines.size
+
   later = @lines[lit].later else return @thread_of(at) == lit
   if later.reply is none { return false }
   if @lines[at].answers is some(thread) and thread <= later.thread { return thread == later.thread }
 
   // While a reply waits, it holds up its thread's next written line, which might have gone here.
   held_up = @lines[later.thread].beat(@beats_played(later.thread)) else return false
-  ad_libs = @lines[..at].count(line => line.answers is not none)
-  obstacle_after(@script[at - ad_libs - 1], ad_libs, held_up) is none
+  from_script = @lines[..at].count(line => line.answers is none)
+  obstacle_after(@script[from_script - 1], at - from_script, held_up) is none
 }
 
 // Leaves the line with the latest sign as if it had been let pass. Returns false if there's no
@@ -595,10 +631,60 @@ pub fn Show.take_back(edit self) -> Bool {
     @lines[at] == if at == lit { line.let_pass() } else { line }
   }
 
-  edit line = @lines[@line_to_take_back() else return false]
-  line.meaning = none
-  line.later = none
+  taken = @line_to_take_back() else return false
+  spec before = @lines
+
+  // If the sign called for a reply, that hasn't held up a line that could have been played.
+  prove every at in taken + 1..before.size {
+    if before[taken].later is some(later) and later.reply is not none {
+      before[..at].count(line => line.plays(later.thread)) == @beats_played(later.thread)
+    }
+  }
+
+  prove every at in taken + 1..before.size { not @depends_on(at, taken) }
+  prove every at in taken + 1..before.size {
+    every thread in 0..(before[at].answers else at) {
+      if before[taken].complicates(thread)
+          and before[thread].beat(before[..at].count(line => line.plays(thread))) is some(beat)
+          and @script.get(before[..at].count(line => line.answers is none) - 1) is some(cue) {
+        obstacle_after(cue, before[..at].count(line => line.answers is not none), beat) is not none
+      }
+    }
+  }
+
+  @lines[taken].meaning = none
+  @lines[taken].later = none
+
+  prove every at in 0..=before.size {
+    every thread: Int { is_owed_as_before(before, @lines, taken, at, thread) }
+  } by {
+    owed_without_sign(before, @lines, taken, at, thread)
+  }
+
   true
+}
+
+// Whether the thread stood as it did after `at` lines, but for a reply that `taken` called for.
+spec fn is_owed_as_before(before: [Line], after: [Line], taken: Int, at: Int, thread: Int) -> Bool {
+  (was, now) = (before[..at], after[..at])
+  now.count(line => line.answers is none) == was.count(line => line.answers is none)
+    and now.count(line => line.answers is not none) == was.count(line => line.answers is not none)
+    and now.count(line => line.plays(thread)) == was.count(line => line.plays(thread))
+    and if taken < at and before[taken].complicates(thread) {
+      reply_owed(now, thread) is none
+    } else {
+      reply_owed(now, thread) == reply_owed(was, thread)
+    }
+}
+
+proof fn owed_without_sign(before: [Line], after: [Line], taken: Int, at: Int, thread: Int) {
+  require after.size == before.size and 0 <= taken < before.size and 0 <= at <= before.size
+  require every i, line in before {
+    after[i] == if i == taken { line.let_pass() } else { line }
+  }
+
+  require before.count(line => line.complicates(thread)) <= 1
+  claim is_owed_as_before(before, after, taken, at, thread)
 }
 
 // Says the next line, or rolls the credits if there's nothing left that can be said.
