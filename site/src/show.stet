@@ -633,25 +633,7 @@ pub fn Show.take_back(edit self) -> Bool {
 
   taken = @line_to_take_back() else return false
   spec before = @lines
-
-  // If the sign called for a reply, that hasn't held up a line that could have been played.
-  prove every at in taken + 1..before.size {
-    if before[taken].later is some(later) and later.reply is not none {
-      before[..at].count(line => line.plays(later.thread)) == @beats_played(later.thread)
-    }
-  }
-
-  prove every at in taken + 1..before.size { not @depends_on(at, taken) }
-  prove every at in taken + 1..before.size {
-    every thread in 0..(before[at].answers else at) {
-      if before[taken].complicates(thread)
-          and before[thread].beat(before[..at].count(line => line.plays(thread))) is some(beat)
-          and @script.get(before[..at].count(line => line.answers is none) - 1) is some(cue) {
-        obstacle_after(cue, before[..at].count(line => line.answers is not none), beat) is not none
-      }
-    }
-  }
-
+  proof nothing_was_held_up(self, taken)
   @lines[taken].meaning = none
   @lines[taken].later = none
 
@@ -662,6 +644,27 @@ pub fn Show.take_back(edit self) -> Bool {
   }
 
   true
+}
+
+// If a sign that can be taken back called for a reply, that never held up a line that could go.
+proof fn nothing_was_held_up(show: Show, taken: Int) {
+  require show.line_to_take_back() == taken
+  claim every at in taken + 1..show.lines.size {
+    said = show.lines[..at]
+    every thread in 0..(show.lines[at].answers else at) {
+      if show.lines[taken].complicates(thread)
+          and show.lines[thread].beat(said.count(line => line.plays(thread))) is some(beat)
+          and show.script.get(said.count(line => line.answers is none) - 1) is some(cue) {
+        obstacle_after(cue, said.count(line => line.answers is not none), beat) is not none
+      }
+    }
+  }
+
+  prove every at in taken + 1..show.lines.size {
+    if show.lines[taken].later is some(later) and later.reply is not none {
+      show.lines[..at].count(line => line.plays(later.thread)) == show.beats_played(later.thread)
+    }
+  }
 }
 
 // Whether the thread stood as it did after `at` lines, but for a reply that `taken` called for.

@@ -25,7 +25,7 @@ pub fn faces_left(role: Role, line: Line) -> Bool {
   (order.find(target) else 0) < (order.find(role) else 0)
 }
 
-// The signs that this actor's lines have had. Each adds something to their costume, for good.
+// The signs that this actor's lines have had. Each adds something to their costume.
 pub fn reputation(role: Role, lines: [Line]) -> List<Sign> {
   claim every sign: Sign {
     result.has(sign) == any line in lines {
