@@ -16,9 +16,9 @@ The page is written in Stet, whose pages are experimental. It has only been trie
 **Should a sign be taken back once the actors have built on it?** The ticket takes back the latest
 sign, and says that the play doesn’t go back. But after a gasp at the milk, June’s line about the
 bottles would then belong to no thread, and the show’s link would give a different transcript. Rules
-2, 4 and 6 forbid that, so the button is out of use from the moment that such a line begins, which
-can be the very next one. Allowing it takes either winding the play back, or a new kind of link and
-a rule for the lines that are left over.
+2, 4 and 6 forbid that, so the button is out of use from the moment that such a line begins. For
+about half of a show’s possible first signs, that’s the very next line. Allowing it takes either
+winding the play back, or a new kind of link and a rule for the lines that are left over.
 
 ## How to use it
 
@@ -28,8 +28,8 @@ during a line waits for its end, and pressing it again takes it back.
 - **Hold** (H) stops the show after each line, as does hiding the tab. **Next** (N) skips ahead.
   N is the only key that repeats when it’s held down.
 - **Take back** (T) cancels a sign that’s standing by, or else takes back the latest that was lit. A
-  notice names the sign and whose line it was. The button is out of use when there’s none that it
-  can take back, and in a rerun.
+  notice over the stage names the sign and whose line it was. The button is out of use when there’s
+  none that it can take back, and in a rerun.
 - The board shows each open thread, and what it’s waiting for. A thread’s card and its entry in the
   credits show the later signs that it has had, in order. Lines owed includes replies.
 - During a thread’s own line, each sign says whether it’s free or costs a line. Once one is lit, the
@@ -91,9 +91,15 @@ In more detail:
 These are proved for any signs, either set of rules, and any script that ends in scene three with
 everyone on stage. That the play’s scenes are in order is only tested.
 
-- A sign is accepted just when the last line has none and the show isn’t over. Nothing afterward
-  changes that line, or what its topic has come to mean. A line that was let pass never gets a sign
-  later. A show keeps the rules that it began with.
+- A sign is accepted just when the last line has none and the show isn’t over. Unless it’s taken
+  back, nothing afterward changes that line, or what its topic has come to mean. A line that was let
+  pass never gets a sign later. A show keeps the rules that it began with.
+- Taking back removes just the latest sign, with its justification and any reply that’s owed, and
+  changes no line that was said. It never leaves an ad-lib or a callback without its thread, a reply
+  without its sign, or a line that went ahead of an older thread that could be played.
+- Until the credits, the latest sign can be taken back if it’s on the last line, played a thread up,
+  or opened one that has had no line yet. That an earlier line’s complication is refused no more
+  often than it must be is only tested.
 - In a new show, a sign on a thread’s own line goes to that thread and opens no other. Any other
   sign opens a thread, as every sign does in an old show. A thread that’s paid off never reopens.
 - A thread on a line that brings up a topic gets the twist that was written for its sign. Any other
@@ -131,6 +137,10 @@ a sign and moves on. So the rest is only tested:
 - **Whole performances** of the real play are compared, line for line, with a plain model that’s
   given only the signs and which rules to follow. It shares the play’s words, the stock twists and
   the patterns with the real show.
+- **Taking back.** At every line of drawn shows, a sign can go just when the model says the same
+  lines without it, and the show and its link are then the model’s. Three shows with many signs
+  taken back end with the same credits, review and transcript as their links. Page tests cover one
+  sign for each press, a sign that’s standing by, the full pause, and who is cut off.
 - **The words.** Each topic is brought up once, each callback has different words for each sign, and
   each sign has eight stock twists of its own, whose payoffs name the topic. Each detail shares a
   word with its own line, and has none that its payoff is keeping back. Each of the 85 payoffs has
@@ -147,8 +157,9 @@ a sign and moves on. So the rest is only tested:
 - **The page.** Three new shows and an old one are read back after every line, for the caption,
   prices, voice, costumes and board, and at the end for the credits and transcript. Other tests
   cover the controls, keys that are held down, the timing and the review.
-- **The layout.** The controls, stage, words and signs are in view together in 39 sizes of window.
-  In five, the picture has just those who are on stage, at each entrance and exit.
+- **The layout.** The controls, stage, words and signs are in view together in 39 sizes of window,
+  in a rerun too, and a notice hides none but the stage. In five, the picture has just those who are
+  on stage, at each entrance and exit.
 - **Read aloud.** With a fake voice, two voices never talk at once, whatever the listener presses.
 - **The page’s state** has four `tested claim`s in `broadcast.stet`, which page tests check after
   each event: a rerun matches its original so far, the credits are up just when the show is over,
@@ -156,9 +167,9 @@ a sign and moves on. So the rest is only tested:
   released page doesn’t check them.
 
 No check can tell whether an answer justifies its sign, or whether the jokes agree with each other
-or are any good. The sound has been measured for pitch, level and timing, but nobody has listened to
-it. **Read aloud** has been tried with a fake, and in a browser that has no voices, but never with a
-real voice.
+or are any good. The sound has been measured for pitch, level and timing, and once by hand for falling
+silent at Take back, but nobody has listened to it. **Read aloud** has been tried with a fake, and
+in a browser that has no voices, but never with a real voice.
 
 ## The code
 
