@@ -88,51 +88,79 @@ In more detail:
 
 ## What’s proved, and what’s tested
 
-These are proved for any signs, either set of rules, and any script that ends in scene three with
-everyone on stage. That the play’s scenes are in order is only tested.
+A *twist* is the story that a sign gives a line: a justification, perhaps a middle line called a
+*turn*, and a *payoff*. An *ad-lib* is a turn, a payoff or a reply. A *callback* is a scripted line
+that goes back to an earlier topic.
 
-- A sign is accepted just when the last line has none and the show isn’t over. Unless it’s taken
-  back, nothing afterward changes that line, or what its topic has come to mean. A line that was let
-  pass never gets a sign later. A show keeps the rules that it began with.
-- Taking back removes just the latest sign, with its justification and any reply that’s owed, and
-  changes no line that was said. It never leaves an ad-lib or a callback without its thread, a reply
-  without its sign, or a line that went ahead of an older thread that could be played.
-- Until the credits, the latest sign can be taken back if it’s on the last line, played a thread up,
-  or opened one that has had no line yet. That an earlier line’s complication is refused no more
-  often than it must be is only tested.
+These are proved for any signs, under the new rules and the old, and for any script that ends in
+scene three with everyone on stage.
+
+**Signs**
+
+- Until the credits, the latest line can be given a sign if it has none. No other line can.
+- Unless a sign is taken back, nothing changes it, or what it made its topic mean.
+- A show keeps the rules that it began with.
 - In a new show, a sign on a thread’s own line goes to that thread and opens no other. Any other
   sign opens a thread, as every sign does in an old show. A thread that’s paid off never reopens.
-- A thread on a line that brings up a topic gets the twist that was written for its sign. Any other
-  gets that sign’s next stock twist, made from its line’s topic and two actors.
-- A later sign complicates its thread just when that’s open, was opened by a different sign, and
-  hasn’t been complicated. That adds one reply to what the thread is owed, from the line’s listener
-  to its speaker. Any other adds nothing. The price that’s worked out beforehand says which it is.
-- A laugh at a payoff gets that payoff’s own answer, if it has one. Any other later sign gets its
-  next pattern, given the line’s detail. A reply’s is given the first sign and the cover’s detail.
-- The script’s lines come in order, once each. A callback uses the wording for the sign on its
-  topic’s first line, or its plain words if there was none.
-- A thread’s lines keep to its topic. They’re its own twist’s: any turn, then the payoff, and then
-  no more. The payoff waits for the scene after its sign, unless that was the last. A reply is said
-  once, ahead of whichever of those is next, and waits for no scene.
-- An ad-lib’s speaker and listener are on stage. There are at most 5 ad-libs by the end of scene
-  one, 14 by the end of scene two, and 26 in all.
-- The next line comes from the oldest thread that can be played, and otherwise from the script. The
-  credits roll just when there’s neither. If that’s before 26 ad-libs, every thread was paid off.
-- Every thread is once on just one of the two lists that the board and the credits are drawn from:
-  paid off if it has had all its lines, and unresolved if not. Both lists are oldest first. The list
-  of a thread’s later signs has just those that went to it, in order.
-- The board’s two figures are the lines that are still owed, with replies, and what’s left of the
-  26. Whatever a thread is found to be waiting for is really in its way. The thread that’s found for
-  an ad-lib’s caption is the one that it answers, and for a callback’s, the one on its topic’s first
-  line.
-- The list that the transcript is drawn from has every line once, in order, with its sign and cover.
-  The list that a costume is drawn from has just the signs that the actor’s lines have had.
-- A link’s code has a 2 just if its show has the new rules, and then a letter for each line’s sign.
-  If a code is accepted, it gives a show of this play under those rules, with just those signs on
-  just those lines. One from the credits gives a finished show.
+- A sign on a line that brings up a topic gets the twist that was written for that line and sign.
+  Any other sign that opens a thread gets a stock twist, which costs one line.
+- A sign complicates a thread just when rule 3 says so, and then costs one reply, from the line’s
+  listener to its speaker. Otherwise a sign on a thread’s own line is free. The price that’s worked
+  out beforehand is right.
+- A laugh at a payoff gets that payoff’s own answer, if it has one. Every other answer to a sign on
+  a thread’s own line comes from a pattern, as does every reply.
 
-The proofs stop at those values. They say nothing of what the page draws or plays, or when it lights
-a sign and moves on. So the rest is only tested:
+**Taking back**
+
+- Only the latest sign goes, with its justification and any reply that’s owed for it. No line that
+  was said changes.
+- It never leaves an ad-lib or a callback without its thread, or a reply without its sign. The lines
+  that were said still keep to rule 4.
+- Until the credits, the latest sign can always go if it’s on the latest line, played a thread up,
+  or opened a thread that has had no line yet. That an earlier line’s complication can go whenever
+  rule 7 allows is only tested.
+
+**The order of lines**
+
+- The next line comes from the oldest thread that can be played, and otherwise from the script. The
+  credits roll just when there’s neither.
+- The script’s lines come in order, once each. A callback has the wording for its topic’s sign, or
+  its plain words if the topic was let pass.
+- A thread’s turn comes before its payoff, and the payoff is its last ad-lib. The payoff waits for
+  the scene after its sign, unless that was the last. A reply that’s owed goes ahead of both,
+  needn’t wait for a scene, and is never said twice.
+- An ad-lib’s speaker and listener are on stage.
+- There are at most 5 ad-libs by the end of scene one, 14 by the end of scene two, and 26 in all. If
+  a show ends with fewer than 26, every thread was paid off.
+
+**The lists and figures that the page is drawn from**
+
+- Every thread is listed once, oldest first: as paid off if it has had all its lines, and otherwise
+  as open or unresolved. Its later signs are listed in order.
+- Lines owed is what the threads still need, with replies. Lines to spare is what’s left of the 26.
+- Whatever a thread is waiting for, whether an actor, a scene or time, really is in its way.
+- An ad-lib or a callback is matched to the right thread, for its caption.
+- The transcript has every line once, in order, with its sign and justification.
+- A costume comes from just the signs that the actor’s own lines have had.
+
+**Links**
+
+- The code in a link records the show’s rules, and each line’s sign.
+- If a code is accepted, it gives this play under those rules, with just those signs. If it’s from
+  the credits, the show is finished.
+
+**Where the proofs stop**
+
+- They don’t cover what the page draws, plays, copies or downloads, or when it lights a sign and
+  moves on.
+- They don’t cover the writing. It isn’t proved that a stock twist or a pattern suits its sign,
+  picks up its topic or detail, or avoids repeating. Nor is it proved that a written line goes to
+  the actor who is named for it, or that the play’s scenes are in order.
+- They don’t say that a link will be accepted. So rule 6, that a link always gives the same
+  transcript, is only tested. So is the part of rule 7 that says that a sign leaves no trace once
+  it’s taken back.
+
+These are only tested:
 
 - **Whole performances** of the real play are compared, line for line, with a plain model that’s
   given only the signs and which rules to follow. It shares the play’s words, the stock twists and
