@@ -1,5 +1,5 @@
-import test_tabs { BoundingBox, BrowserTab, becomes_true, css, open_tab, wait }
-import ./studio { Silence, cover, light, on_air, skip_to, wait_for_pause, words }
+import test_tabs { BoundingBox, BrowserTab, becomes_true, css, open_blank_tab, open_tab, wait }
+import ./studio { Silence, cover, light, on_air, prices, skip_to, wait_for_pause, words }
 import ./timing
 
 with test_tabs, Loudspeaker = Silence {}
@@ -164,6 +164,43 @@ fn is_inside(inner: BoundingBox, outer: BoundingBox) -> Bool {
     and inner.x + inner.width <= outer.x + outer.width
     and inner.y >= outer.y
     and inner.y + inner.height <= outer.y + outer.height
+}
+
+fn open_device(address: Str, has_touch: Bool = false) -> BrowserTab {
+  tab = open_blank_tab()
+  if has_touch { tab.add_touch_screen() }
+  tab.set_reduced_motion(true)
+  tab.visit(address)
+  tab
+}
+
+fn is_in_view(tab: BrowserTab, selector: Str, width: Int, height: Int) -> Bool {
+  window = BoundingBox { x: 0.0, y: 0.0, width: F64(width), height: F64(height) }
+  tab.bounding_boxes(css(selector)).all(it => is_inside(it, window))
+}
+
+test "a rerun fits the smallest touch screens" {
+  height = each(560, 568)
+  tab = open_device("/?signs=2goooooooooooooooooooooooo", has_touch: true)
+  tab.resize(320, height)
+  tab.click("Watch the rerun")
+  expect becomes_true(5s, () => words(tab) == milk) and tab.count(css("#desk button")) == 6
+  expect is_in_view(tab, "#desk button, .stage, .words, .lamp, .legend", 320, height)
+}
+
+test "the prices are in view on a touch screen, and a notice covers no control, word or sign" {
+  set_time_limit(120s)
+  (width, height) = each((320, 560), (360, 560), (375, 553), (568, 320), (667, 375), (844, 390))
+  tab = open_device("/?so-far=2gooo", has_touch: true)
+  tab.resize(width, height)
+  tab.tap("Carry on")
+  wait_for_pause(tab)
+  expect prices(tab) == ["costs a line", "free", "costs a line", "costs a line", "costs a line"]
+  expect is_in_view(tab, ".legend", width, height)
+  tab.tap("Laugh")
+  tab.tap("Take back")
+  notice = tab.bounding_box(css(".toast"))
+  expect not tab.bounding_boxes(css("#desk button, .caption, .sign")).any(it => it.overlaps(notice))
 }
 
 fn fits(tab: BrowserTab, width: Int, height: Int) -> Bool {
