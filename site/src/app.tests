@@ -203,17 +203,32 @@ test "the prices are in view on a touch screen, and a notice covers no control, 
   expect not tab.bounding_boxes(css("#desk button, .caption, .sign")).any(it => it.overlaps(notice))
 }
 
-fn fits(tab: BrowserTab, width: Int, height: Int) -> Bool {
+// A finger needs a bigger button than a mouse does.
+fn are_easy_to_press(buttons: [BoundingBox], has_touch: Bool) -> Bool {
+  least = if has_touch { 36.0 } else { 24.0 }
+  buttons.all(
+    it => min(it.width, it.height) >= least and buttons.count(other => other.overlaps(it)) == 1
+  )
+}
+
+// A sign's box takes in its lamp and its label. Each question is slow, so this asks few.
+fn fits(tab: BrowserTab, width: Int, height: Int, has_touch: Bool) -> Bool {
   tab.resize(width, height)
   window = BoundingBox { x: 0.0, y: 0.0, width: F64(width), height: F64(height) }
-  caption = tab.bounding_box(css(".caption"))
-  tab.bounding_boxes(css("#desk button, .stage, .caption, .lamp")).all(it => is_inside(it, window))
-    and tab.bounding_boxes(css(".caption p")).all(row => is_inside(row, caption))
-    and tab.bounding_box(css(".stage")).height >= 120.0
+  buttons = tab.bounding_boxes(css("#desk button, .sign"))
+  boxes = tab.bounding_boxes(css(".stage, .caption, .caption p"))
+  (stage, caption, rows) = (boxes[0], boxes[1], boxes[2..])
+  (buttons + boxes).all(it => is_inside(it, window))
+    and rows.all(row => is_inside(row, caption))
+    and stage.height >= 120.0
+    and are_easy_to_press(buttons, has_touch)
+    and not tab.overflows_horizontally(css("#desk button, .legend"))
 }
 
 fn window_sizes() -> List<(Int, Int)> {
-  var sizes = List<(Int, Int)>()
+  // These are three phones, and then the tightest windows beside a change of layout.
+  var sizes: List<(Int, Int)> = [(320, 568), (375, 553), (667, 375)]
+  sizes.extend([(545, 560), (896, 561), (897, 320), (897, 561)])
   for width in [320, 360, 430, 568, 667, 844, 932, 1280] {
     for height in [320, 390, 480, 560, 640, 900] {
       if max(width, height) >= 560 { sizes.push((width, height)) }
@@ -223,49 +238,58 @@ fn window_sizes() -> List<(Int, Int)> {
   sizes
 }
 
-fn cramped_sizes(tab: BrowserTab) -> List<(Int, Int)> {
-  window_sizes().filter(((width, height)) => not fits(tab, width, height))
+fn cramped_sizes(tab: BrowserTab, has_touch: Bool) -> List<(Int, Int)> {
+  window_sizes().filter(((width, height)) => not fits(tab, width, height, has_touch))
 }
 
-test "the controls, stage, words and signs are all in view together, in a window of any shape" {
+fn on_air_with(has_touch: Bool) -> BrowserTab {
+  tab = open_device("/?so-far=2o", has_touch: has_touch)
+  tab.click("Carry on")
+  tab
+}
+
+test "the controls, stage, words, signs and labels are in view together, in a window of any shape" {
   set_time_limit(120s)
+  has_touch = each(true, false)
 
   // This is about the fullest caption: a direction, a thread, a long line and a sign that's
   // waiting.
-  tab = on_air()
+  tab = on_air_with(has_touch)
   skip_to(tab, "June, will you marry me?")
   light(tab, "Sigh")
   skip_to(tab, "Desmond asked me to marry him, and it can never be.")
   tab.click("Applaud")
-  expect cramped_sizes(tab) == []
+  expect cramped_sizes(tab, has_touch) == []
 }
 
 test "so are a long line and the long answer to its later sign" {
   set_time_limit(120s)
-  tab = on_air()
+  has_touch = each(true, false)
+  tab = on_air_with(has_touch)
   tab.press("h")
   skip_to(tab, "June, will you marry me?")
   light(tab, "Sigh")
   skip_to(tab, "Desmond asked me to marry him, and it can never be.")
   light(tab, "Laugh")
   expect tab.texts(css(".origin")) == ["Complicating: The doomed proposal"]
-  expect cover(tab).char_count() > 95 and cramped_sizes(tab) == []
+  expect cover(tab).char_count() > 95 and cramped_sizes(tab, has_touch) == []
 }
 
 test "so are they in a rerun, which has the most controls" {
   set_time_limit(120s)
-  tab = open_tab("/?signs=2goooooooooooooooooooooooo")
+  has_touch = each(true, false)
+  tab = open_device("/?signs=2goooooooooooooooooooooooo", has_touch: has_touch)
   tab.click("Watch the rerun")
   tab.click("Next")
   tab.press("h")
-  expect tab.count(css("#desk button")) == 6 and cramped_sizes(tab) == []
+  expect tab.count(css("#desk button")) == 6 and cramped_sizes(tab, has_touch) == []
 }
 
 test "the newest notice is over the stage, where it hides no control, words or sign" {
   set_time_limit(120s)
-  tab = on_air()
+  has_touch = each(true, false)
+  tab = on_air_with(has_touch)
   tab.press("h")
-  tab.set_reduced_motion(true)
   skip_to(tab, "June, will you marry me?")
   wait_for_pause(tab)
   for sign in ["Boo", "Sigh", "Applaud"] {
