@@ -185,9 +185,10 @@ These are only tested:
 - **The page.** Three new shows and an old one are read back after every line, for the caption,
   prices, voice, costumes and board, and at the end for the credits and transcript. Other tests
   cover the controls, keys that are held down, the timing and the review.
-- **The layout.** The controls, stage, words and signs are in view together in 39 sizes of window,
-  in a rerun too, and a notice hides none but the stage. In five, the picture has just those who are
-  on stage, at each entrance and exit.
+- **The layout.** The controls, stage, words, signs and their labels are in view together in 46
+  sizes of window, from 320 × 560 and 568 × 320 up, with touch and without, and in a rerun too. With
+  touch, every button is at least 36 pixels each way. A notice hides none but the stage. In five
+  sizes, the picture has just those who are on stage, at each entrance and exit.
 - **Read aloud.** With a fake voice, two voices never talk at once, whatever the listener presses.
 - **The page’s state** has four `tested claim`s in `broadcast.stet`, which page tests check after
   each event: a rerun matches its original so far, the credits are up just when the show is over,

@@ -2,7 +2,6 @@
   display: grid;
   align-content: center;
   gap: 0.15rem;
-  height: 8.25rem;
   padding: 0 1.5rem;
   text-align: center;
   font: 1.45rem/1.25 var(--serif);
@@ -45,11 +44,11 @@ button { justify-self: center; margin-top: 0.6rem; padding-inline: 2rem; font: 7
 @keyframes say { from { opacity: 0 } }
 
 @media (max-width: 56rem) {
-  .caption { height: 10.5rem; padding: 0 0.75rem; font-size: 1.15rem }
+  .caption { padding: 0 0.75rem; font-size: 1.15rem }
   .slug, .earlier, .reaction, .prompt { font-size: 0.85rem }
 }
 
 @media (max-height: 35rem) and (orientation: landscape) {
-  .caption { height: auto; padding: 0 0.75rem; font-size: 1.1rem }
+  .caption { padding: 0 0.75rem; font-size: 1.1rem }
   .slug, .earlier, .reaction, .prompt { font-size: 0.85rem }
 }

@@ -1,15 +1,14 @@
 header {
   grid-column: 1 / -1;
   display: flex;
-  flex-wrap: wrap;
   align-items: center;
   gap: 0.25rem 1rem;
-  min-height: 3rem;
+  min-height: var(--desk-height);
   padding: 0.35rem 1rem;
   background: var(--black);
 }
 
-h1 { margin: 0; font: italic 700 1.3rem var(--serif) }
+h1 { margin: 0; font: italic 700 1.3rem/1.5rem var(--serif); white-space: nowrap }
 h1 span { color: var(--tint) }
 
 .on-air {
@@ -20,6 +19,7 @@ h1 span { color: var(--tint) }
   font-weight: 800;
   letter-spacing: 0.15em;
   text-transform: uppercase;
+  white-space: nowrap;
   color: #fff;
   background: #c9281d;
   box-shadow: 0 0 0.9rem #e0342888;
@@ -27,15 +27,23 @@ h1 span { color: var(--tint) }
 
 .held { background: #4a423a; box-shadow: none }
 
-.controls { display: flex; flex-wrap: wrap; gap: 0.25rem; margin-left: auto }
+/* Another row would push the signs out of view, so if the words don't fit, they wrap instead. */
+.controls { display: flex; gap: 0.25rem; margin-left: auto }
+.controls button { line-height: 1.1; white-space: normal }
 
-@media (max-width: 56rem) {
-  header { justify-content: space-between }
-  .controls { width: 100%; justify-content: space-between }
+@media (max-width: 60rem) {
   .controls button { padding-inline: 0.35rem }
 }
 
+@media (max-width: 56rem) {
+  header { flex-wrap: wrap; justify-content: space-between }
+  .controls { width: 100%; justify-content: space-between }
+}
+
 /* Where they won't fit in one row, they go three to a row, so that the pace controls stay together. */
-@media (max-width: 26rem) {
-  .controls button { min-width: 26% }
+@media (max-width: 34rem) and (orientation: portrait) {
+  header { padding-inline: 0.5rem }
+  .controls { display: grid; grid-template-columns: repeat(3, auto); justify-content: stretch }
+  .controls button { padding-inline: 0.2rem }
+  .controls button:last-child { grid-column: 3 }
 }

@@ -62,7 +62,7 @@
   box-shadow: 0 0 2.5rem 0.25rem color-mix(in srgb, var(--tint) 70%, transparent);
 }
 
-.legend { font: italic 0.9rem var(--serif); color: var(--dim); white-space: nowrap }
+.legend { font: italic 0.9rem/1.35 var(--serif); color: var(--dim); white-space: nowrap }
 .lit .legend, .armed .legend { color: var(--tint) }
 .price { font-weight: 400; color: var(--cream) }
 .price.free { font-weight: 700; color: #9be39b }
@@ -72,4 +72,8 @@ kbd { margin-right: 0.4rem; font: normal 0.7rem var(--font-sans) }
   .lamp { border-width: 2px; font-size: 3.3cqi; letter-spacing: 0 }
   .legend { font-size: 0.72rem }
   kbd { display: none }
+}
+
+@media (max-height: 35rem) and (orientation: landscape) {
+  .lamp { padding-block: 0.45rem }
 }
