@@ -1,8 +1,9 @@
 // Signs on a thread's own lines, worked from the page. Lines are counted from 1, ad-libs included.
-import test_tabs { BrowserTab, css, open_tab }
+import test_tabs { BrowserTab, css, open_tab, wait }
 import ./sound/loudspeaker { Loudspeaker }
 import ./studio {
-  Silence, cards, cover, finish, go_to_line, light, light_at, on_air, owed, prices, words,
+  Silence, cards, cover, finish, go_to_line, labels, light, light_at, on_air, owed, prices,
+  wait_for_pause, words,
 }
 
 with test_tabs, Loudspeaker = Silence {}
@@ -133,4 +134,44 @@ test "an old link carries on under the old rules, and a show that's started from
   tab.click("Carry on")
   expect words(tab) == reply and tab.texts(css(".speaker")) == ["Edith"]
   expect origin(tab) == "Replying: The vanishing milk"
+}
+
+test "the signs keep their prices until the line is over, after Carry on and in a rerun too" {
+  priced: List<Text> = ["costs a line", "free", "costs a line", "costs a line", "costs a line"]
+  tab = open_tab("/?so-far=2gooo")
+  tab.click("Carry on")
+  tab.click("Hold")
+  wait_for_pause(tab)
+  tab.click("Laugh")
+
+  // The crowd is laughing, then June is answering, and then the show is held.
+  for delay in [1s, 2s, 1m] {
+    wait(delay)
+    expect tab.texts(css(".lit .lamp")) == ["Laugh"] and labels(tab) == priced
+  }
+
+  tab.reload()
+  tab.click("Carry on")
+  expect labels(tab) == priced
+
+  _ = finish(tab)
+  tab.click("Watch the rerun")
+  while not words(tab).starts_with("I’ve found the milk bottles") { tab.click("Next") }
+  while words(tab).starts_with("I’ve found the milk bottles") {
+    expect labels(tab) == priced
+    wait(1s)
+  }
+}
+
+test "a sign that gives a meaning names it, and one on a payoff stays free" {
+  tab = on_air()
+  light(tab, "Gasp")
+  expect labels(tab)[1] == "a clue"
+  light_at(tab, 13, "Laugh")
+  expect cover(tab).starts_with("He was a very small calf") and labels(tab) == all_free
+
+  tab.visit("/?so-far=gooo")
+  tab.click("Carry on")
+  light(tab, "Laugh")
+  expect tab.texts(css(".lit .lamp")) == ["Laugh"] and labels(tab)[0] == "a joke"
 }
