@@ -1,14 +1,15 @@
 // Works the signs through whole shows, and reads the page back after every line. The rules have
 // their own checks, so this asks whether the page shows, and the actors say, just what the rules
 // decided.
-import test_tabs { BrowserTab, css }
+import test_tabs { BrowserTab, css, open_tab }
 import ./play/saturday
-import ./rehearsal { drawn_signs }
+import ./recording
+import ./rehearsal { drawn_signs, performed }
 import ./show { Line, Rules, Show }
 import ./signs { Sign }
 import ./sound/clips { Clip }
 import ./sound/loudspeaker { Loudspeaker }
-import ./studio { Silence, cover, light, old_show_on_air, on_air, words }
+import ./studio { Silence, cover, labels, old_show_on_air, on_air, words }
 import ./threads { Thread }
 
 with test_tabs, Loudspeaker = Silence {}
@@ -31,17 +32,22 @@ fn check_line(tab: BrowserTab, show: Show) {
     == (origin.map(((link, thread)) => "{link.verb}: {thread.meaning.twist.title}") else "")
 }
 
-// Each price is checked by lighting that sign on a copy of the show.
-fn check_prices(tab: BrowserTab, show: Show) {
-  var prices = List<Text>()
+// What each sign does is found by lighting it on a copy of the show, whose last line has none yet.
+fn true_labels(show: Show) -> List<Text> {
+  var found = List<Text>()
   for sign in Sign.all {
     var tried = copy show
     expect tried.light(sign)
-    if tried.last_line().meaning is not none { continue }
-    prices.push(["free", "costs a line"][threads.lines_owed(tried) - threads.lines_owed(show)])
+    found.push(
+      if tried.last_line().meaning is some(given) {
+        given.sign.meaning
+      } else {
+        ["free", "costs a line"][threads.lines_owed(tried) - threads.lines_owed(show)]
+      }
+    )
   }
 
-  expect tab.texts(css(".sign .price")) == prices
+  found
 }
 
 fn check_cover(tab: BrowserTab, line: Line) {
@@ -117,7 +123,13 @@ fn check_transcript(tab: BrowserTab, show: Show) {
   expect copied.contains("As broadcast live\n\n{typed.join("\n\n")}\n\nLEFT UNRESOLVED\n")
 }
 
-test "the page follows the rules from the first line to the credits" {
+fn rerun_on_air(show: Show) -> BrowserTab {
+  tab = open_tab("/?signs={recording.record(show)}")
+  tab.click("Watch the rerun")
+  tab
+}
+
+test "the page follows the rules from the first line to the credits, and so does a rerun" {
   set_time_limit(120s)
   (signs, rules) = each(
     (drawn_signs(1, 60), Rules.building),
@@ -126,14 +138,30 @@ test "the page follows the rules from the first line to the credits" {
     (drawn_signs(2, 150), Rules.separate),
   )
 
-  tab = if rules == :building { on_air() } else { old_show_on_air() }
+  is_rerun = each(false, true)
+  tab = if is_rerun {
+    rerun_on_air(performed(signs, rules))
+  } else if rules == :building {
+    on_air()
+  } else {
+    old_show_on_air()
+  }
+
   var show = Show(saturday.cues, rules)
   while not show.is_over {
     if tab.count(css(".scene-card")) == 1 { tab.click("Next") }
     check_line(tab, show)
-    check_prices(tab, show)
+    labeled = true_labels(show)
+    expect labels(tab) == labeled
     if signs[show.lines.size - 1] is some(sign) {
-      light(tab, sign.label)
+      if not is_rerun { tab.click(sign.label) }
+
+      // The crowd reacts, and then the actor covers.
+      for _ in 0..2 {
+        tab.click("Next")
+        expect labels(tab) == labeled
+      }
+
       expect show.light(sign)
       check_cover(tab, show.last_line())
     }

@@ -477,6 +477,9 @@ pub fn Show.light(edit self, sign: Sign) -> Bool {
     }
   }
 
+  // Lighting a sign changes no sign's price, so the prices can stay up until the line is over.
+  claim every other: Sign { @effect(other) == old @effect(other) }
+
   // A sign that was shown as free adds nothing to what any thread is owed. One that was shown as
   // costing a line adds just a reply, to its own thread.
   claim if result and host is not none {
