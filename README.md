@@ -32,8 +32,9 @@ during a line waits for its end, and pressing it again takes it back.
   none that it can take back, and in a rerun.
 - The board shows each open thread, and what it’s waiting for. A thread’s card and its entry in the
   credits show the later signs that it has had, in order. Lines owed includes replies.
-- During a thread’s own line, each sign says whether it’s free or costs a line. Once one is lit, the
-  caption says whether it played the thread up or complicated it.
+- During a thread’s own line, each sign says whether it’s free or costs a line, until that line is
+  over, and in a rerun too. Once one is lit, the caption says whether it played the thread up or
+  complicated it.
 - The credits come with a review, and a transcript to copy or download. Their address is a link to
   that show, which a friend can read or watch as a rerun.
 - A show is kept in its address as it goes. After a reload you can **Carry on** from the line that
@@ -106,7 +107,7 @@ scene three with everyone on stage.
   Any other sign that opens a thread gets a stock twist, which costs one line.
 - A sign complicates a thread just when rule 3 says so, and then costs one reply, from the line’s
   listener to its speaker. Otherwise a sign on a thread’s own line is free. The price that’s worked
-  out beforehand is right.
+  out beforehand is right, and lighting a sign changes none of the five prices.
 - A laugh at a payoff gets that payoff’s own answer, if it has one. Every other answer to a sign on
   a thread’s own line comes from a pattern, as does every reply.
 
@@ -182,9 +183,9 @@ These are only tested:
   and Forward.
 - **Reruns.** A rerun ends with the transcript that was shared, whether it’s left alone or its
   viewer presses keys.
-- **The page.** Three new shows and an old one are read back after every line, for the caption,
-  prices, voice, costumes and board, and at the end for the credits and transcript. Other tests
-  cover the controls, keys that are held down, the timing and the review.
+- **The page.** Three new shows and an old one, and their reruns, are read back after every line,
+  for the caption, the signs’ labels, voice, costumes and board, and at the end for the credits and
+  transcript. Other tests cover the controls, keys that are held down, the timing and the review.
 - **The layout.** The controls, stage, words, signs and their labels are in view together in 46
   sizes of window, from 320 × 560 and 568 × 320 up, with touch and without, and in a rerun too. With
   touch, every button is at least 36 pixels each way. A notice hides none but the stage. In five

@@ -63,6 +63,7 @@ tested claim if @phase != :titles {
 pub live line = @performance.last_line()
 pub live origin = threads.origin(@performance, @performance.lines.size - 1)
 pub live is_on_air = @phase is not (:titles | :credits)
+pub live is_line_on_air = @is_on_air and @phase != :scene_card
 pub live lit: Sign? = if @is_on_air { @line.sign() } else { @warming_up }
 pub live reaction: Sign? = if @phase is :titles | :reaction { @lit } else { none }
 pub live takes_sign = @original is none and @phase is :line | :pause

@@ -416,18 +416,19 @@ pub fn Show.open_threads(self) -> List<Int> {
   open
 }
 
-// What this sign would do, if it were lit on the last line.
+// What this sign would do on the last line, leaving aside any sign that the line has already.
 pub fn Show.effect(self, sign: Sign) -> Effect {
   claim (result == :opens) == (@thread_on_air() is none)
   claim (result == :complicates)
     == (@thread_on_air() is some(host)
       and @is_open(host)
       and @lines[host].meaning?.sign != sign
-      and every line in @lines { not line.complicates(host) })
+      and every line in @lines[..@lines.size - 1] { not line.complicates(host) })
 
   thread = @thread_on_air() else return :opens
   if not @is_open(thread) or @lines[thread].sign() == sign { return :plays_up }
-  if @lines.any(line => line.complicates(thread)) { :plays_up } else { :complicates }
+  earlier = @lines[..@lines.size - 1]
+  if earlier.any(line => line.complicates(thread)) { :plays_up } else { :complicates }
 }
 
 // Gives the last line its sign. Returns false if it has one already, or the show is over.

@@ -24,7 +24,7 @@ view SignButton(sign: Sign) {
   live is_lit = broadcast.lit == sign
   live is_armed = broadcast.takes_sign and broadcast.armed == sign
   live effect = broadcast.performance.effect(sign)
-  live price: Text? = if broadcast.takes_sign { price_for(@effect) } else { none }
+  live price: Text? = if broadcast.is_line_on_air { price_for(@effect) } else { none }
 
   <button
     class="plain sign tint-{sign.name}"
