@@ -32,6 +32,21 @@ fn expect_nothing_to_take_back(tab: BrowserTab) {
   expect Loudspeaker.hush.calls.size == hushes
 }
 
+fn too_late(sign: Str, speaker: Str) -> Text {
+  "Too late to take back {sign} from {speaker}’s line. The actors have built on it."
+}
+
+// The notice is all that changes.
+fn expect_too_late(tab: BrowserTab, sign: Str, speaker: Str) {
+  shown = css("#desk, .floor, aside")
+  (texts, address, hushes) = (tab.texts(shown), tab.address(), Loudspeaker.hush.calls.size)
+  expect is_out_of_use(tab)
+  tab.press("t")
+  expect tab.is_visible(too_late(sign, speaker))
+  expect tab.texts(shown) == texts and tab.address() == address
+  expect Loudspeaker.hush.calls.size == hushes
+}
+
 test "a sign is taken back while it's being justified, and the line can have another" {
   tab = on_air()
   light(tab, "Laugh")
@@ -180,10 +195,55 @@ test "a sign stays once its thread's first line has begun, but one that's standi
   go_to_line(tab, 3)
   expect not is_out_of_use(tab)
   go_to_line(tab, 4)
-  expect_nothing_to_take_back(tab)
+  expect_too_late(tab, "Gasp", "Edith")
   tab.click("Boo")
   tab.click("Take back")
   expect tab.count(css(".sign.armed")) == 0 and cards(tab) == ["The vanishing milk"]
+  expect notices(tab) == ["Boo was taken back from June’s line"]
+  expect_too_late(tab, "Gasp", "Edith")
+}
+
+test "when it's too late, a key, a click or a tap says so, and the speaker carries on" {
+  tab = open_tab("/?so-far=2olo")
+  tab.click("Carry on")
+  wait(1s)
+  sounds = (Loudspeaker.hush.calls.size, Loudspeaker.play.calls.size)
+  match each("key", "click", "tap") {
+    "key" => tab.press("t")
+    "click" => tab.click("Take back")
+    else => tab.tap("Take back")
+  }
+
+  expect tab.is_visible(too_late("Laugh", "Walter")) and is_out_of_use(tab)
+  expect cards(tab) == ["The shed that isn’t there"] and tab.address() == "/?so-far=2olo"
+
+  // Edith neither stops nor starts again.
+  wait(timing.length(words(tab)) - 1100ms)
+  expect words(tab).contains("creosoting") and tab.count(css(".actor-edith.talking")) == 1
+  wait(200ms)
+  expect tab.count(css(".talking")) == 0
+  expect (Loudspeaker.hush.calls.size, Loudspeaker.play.calls.size) == sounds
+}
+
+test "once the latest sign has gone, it can be too late for the one before" {
+  tab = open_tab("/?so-far=2olos")
+  tab.click("Carry on")
+  tab.click("Hold")
+  tab.press("t")
+  expect notices(tab) == ["Sigh was taken back from June’s line"]
+  expect_too_late(tab, "Laugh", "Walter")
+  expect tab.address() == "/?so-far=2oloo"
+  wait(4s)
+  expect notices(tab) == []
+}
+
+test "there's no notice with no sign lit, or in a rerun whose sign has been built on" {
+  tab = open_tab("/?so-far=2oo")
+  tab.click("Carry on")
+  expect_nothing_to_take_back(tab)
+  tab.visit("/?signs=2goooooooooooooooooooooooo")
+  tab.click("Watch the rerun")
+  while not words(tab).starts_with("I’ve found the milk bottles") { tab.click("Next") }
   expect_nothing_to_take_back(tab)
 }
 
