@@ -285,6 +285,14 @@ test "so are they in a rerun, which has the most controls" {
   expect tab.count(css("#desk button")) == 6 and cramped_sizes(tab, has_touch) == []
 }
 
+fn expect_over_the_stage(tab: BrowserTab, notice: Str) {
+  for (width, height) in window_sizes() {
+    tab.resize(width, height)
+    expect tab.is_visible(notice)
+    expect is_inside(tab.bounding_box(css(".toasts")), tab.bounding_box(css(".stage")))
+  }
+}
+
 test "the newest notice is over the stage, where it hides no control, words or sign" {
   set_time_limit(120s)
   has_touch = each(true, false)
@@ -297,12 +305,16 @@ test "the newest notice is over the stage, where it hides no control, words or s
     tab.press("t")
   }
 
-  for (width, height) in window_sizes() {
-    tab.resize(width, height)
-    notice = tab.bounding_box(css(".toasts"))
-    expect tab.is_visible("Applaud was taken back from Desmond’s line.")
-    expect is_inside(notice, tab.bounding_box(css(".stage")))
-  }
+  expect_over_the_stage(tab, "Applaud was taken back from Desmond’s line.")
+
+  // This is the longest notice that there is.
+  tab.click("Applaud")
+  while tab.attribute("Take back", "aria-disabled") == "false" { tab.press("n") }
+  tab.press("t")
+  expect_over_the_stage(
+    tab,
+    "Too late to take back Applaud from Desmond’s line. The actors have built on it.",
+  )
 }
 
 test "no run of clicks and keys breaks the page" {

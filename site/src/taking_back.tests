@@ -279,6 +279,24 @@ test "an earlier line's sign doesn't lengthen this line's pause, or cut a scene'
   expect words(tab).starts_with("I’d show you the shed")
 }
 
+// Presses T, which has to say what became of the latest sign, if there is one. Returns whether
+// that went.
+fn check_take_back(tab: BrowserTab, edit show: Show) -> Bool {
+  lit = show.lines.filter_map(line => ((try line.sign()).label, line.speech.speaker.called))
+  could = not is_out_of_use(tab)
+  before = notices(tab)
+  tab.press("t")
+  expect show.take_back() == could
+  match lit.last() {
+    none => expect notices(tab) == before
+    some((sign, name)) if could =>
+      expect tab.is_visible("{sign} was taken back from {name}’s line.")
+    some((sign, name)) => expect tab.is_visible(too_late(sign, name))
+  }
+
+  could
+}
+
 // The link is replayed from the signs that were kept, so its page never saw the others.
 test "a show with many signs taken back ends just as its link does, with no trace of them" {
   set_time_limit(120s)
@@ -296,10 +314,7 @@ test "a show with many signs taken back ends just as its link does, with no trac
         _ = show.light(sign)
       }
       2 => {
-        could = not is_out_of_use(tab)
-        tab.press("t")
-        expect show.take_back() == could
-        if could { taken_back += 1 }
+        if check_take_back(tab, edit show) { taken_back += 1 }
       }
       else => {
         wait(20s)
