@@ -11,15 +11,6 @@ The page is written in Stet, whose pages are experimental. It has only been trie
     stet prove          # proves the claims
     stet release        # writes the site to site/dist
 
-## A question for the owner
-
-**Should a sign be taken back once the actors have built on it?** The ticket takes back the latest
-sign, and says that the play doesn’t go back. But after a gasp at the milk, June’s line about the
-bottles would then belong to no thread, and the show’s link would give a different transcript. Rules
-2, 4 and 6 forbid that, so the button is out of use from the moment that such a line begins. For
-about half of a show’s possible first signs, that’s the very next line. Allowing it takes either
-winding the play back, or a new kind of link and a rule for the lines that are left over.
-
 ## How to use it
 
 Press **Go on air**. After a line, click a sign or press **1** to **5**. A sign that you press
@@ -28,8 +19,9 @@ during a line waits for its end, and pressing it again takes it back.
 - **Hold** (H) stops the show after each line, as does hiding the tab. **Next** (N) skips ahead.
   N is the only key that repeats when it’s held down.
 - **Take back** (T) cancels a sign that’s standing by, or else takes back the latest that was lit. A
-  notice over the stage names the sign and whose line it was. The button is out of use when there’s
-  none that it can take back, and in a rerun.
+  notice over the stage names the sign and whose line it was. The button is dimmed when there’s
+  none that it can take back, and in a rerun. If it’s too late for the latest sign, T or the dimmed
+  button says so in a notice, and changes nothing. With no sign lit, or in a rerun, there’s no notice.
 - The board shows each open thread, and what it’s waiting for. A thread’s card and its entry in the
   credits show the later signs that it has had, in order. Lines owed includes replies.
 - During a thread’s own line, each sign says whether it’s free or costs a line, until that line is
@@ -168,8 +160,9 @@ These are only tested:
   the patterns with the real show.
 - **Taking back.** At every line of drawn shows, a sign can go just when the model says the same
   lines without it, and the show and its link are then the model’s. Three shows with many signs
-  taken back end with the same credits, review and transcript as their links. Page tests cover one
-  sign for each press, a sign that’s standing by, the full pause, and who is cut off.
+  taken back have the right notice at each press, and end with the same credits, review and
+  transcript as their links. Page tests cover one sign for each press, a sign that’s standing by,
+  the full pause, who is cut off, and that a refusal changes nothing.
 - **The words.** Each topic is brought up once, each callback has different words for each sign, and
   each sign has eight stock twists of its own, whose payoffs name the topic. Each detail shares a
   word with its own line, and has none that its payoff is keeping back. Each of the 85 payoffs has

@@ -69,8 +69,9 @@ pub live reaction: Sign? = if @phase is :titles | :reaction { @lit } else { none
 pub live takes_sign = @original is none and @phase is :line | :pause
 pub live is_waiting_for_sign = @takes_sign and @phase == :pause
 
-pub live can_take_back = @is_on_air
-  and @original is none
+live is_own_show_on_air = @is_on_air and @original is none
+
+pub live can_take_back = @is_own_show_on_air
   and (@armed is not none or @performance.line_to_take_back() is not none)
 
 // Each show has its own place in the tab's history, so Back returns to the one before.
@@ -131,10 +132,10 @@ action warm_up(sign: Sign) {
 
 // Cancels a sign that's standing by, or else takes back the latest that was lit.
 pub fn take_back() {
-  if not @can_take_back { return }
+  if not @is_own_show_on_air { return }
   if @armed.take() is some(sign) { return announce_taken_back(sign, @line) }
 
-  at = @performance.line_to_take_back() else return
+  at = @performance.line_to_take_back() else return announce_too_late()
   taken = copy @performance.lines[at]
   if not @performance.take_back() { return }
   keep_address()
@@ -148,8 +149,18 @@ pub fn take_back() {
 }
 
 fn announce_taken_back(sign: Sign, line: Line) {
-  toasts.show("{sign.label} was taken back from {line.speech.speaker.called}’s line.", duration: 3s)
+  announce("{sign.label} was taken back from {line.speech.speaker.called}’s line.")
 }
+
+fn announce_too_late() {
+  given = @performance.lines.filter_map(line => (try line.sign(), line.speech.speaker))
+  (sign, speaker) = given.last() else return
+  announce(
+    "Too late to take back {sign.label} from {speaker.called}’s line. The actors have built on it."
+  )
+}
+
+fn announce(notice: Str) { toasts.show(notice, duration: 3s) }
 
 pub fn toggle_hold() { @is_holding = not @is_holding }
 

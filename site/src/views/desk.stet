@@ -28,7 +28,8 @@ pub view Desk() {
   </header>
 }
 
-// Take back is never `disabled`, since its last press would then take the keyboard's focus from it.
+// Take back is never `disabled`, since it has to say when it's too late, and since its last press
+// would then take the keyboard's focus from it.
 view PaceControls() {
   <button
     class="ghost small"
