@@ -1,4 +1,4 @@
-import test_tabs { css }
+import test_tabs { BrowserTab, css, open_tab }
 import ../sound/loudspeaker { Loudspeaker }
 import ../studio { Silence, on_air, perform }
 
@@ -54,4 +54,29 @@ test "a downloaded transcript lists the same loose ends as the credits" {
   (_, some(loose_ends)) = file.text().cut_text("LEFT UNRESOLVED\n") else panic("no list")
   titles = tab.texts(css(".unresolved b"))
   expect titles.size > 0 and loose_ends == titles.map(title => "- {title} (a heartache)\n").join("")
+}
+
+// A test's printout isn't split into sheets, but the sheets end where the studio does. So whatever
+// reaches past that is lost.
+fn is_printed_whole(tab: BrowserTab, width: Int, height: Int) -> Bool {
+  tab.resize(width, height)
+  studio = tab.bounding_box(css(".studio"))
+  tab.bounding_boxes(css(".review, .roll li, .paper p"))
+    .all(it => it.y >= studio.y and it.y + it.height <= studio.y + studio.height)
+}
+
+test "the longest show is printed whole on A4 and Letter, either way up" {
+  tab = open_tab("/?signs=2{"l".repeat(49)}")
+  tab.set_printing(true)
+
+  // These are in pixels, inside the usual margins.
+  for (short, long) in [(718, 1047), (740, 980)] {
+    expect is_printed_whole(tab, short, long) and is_printed_whole(tab, long, short)
+  }
+
+  lines = tab.texts(css(".paper .speech"))
+  expect tab.is_visible("Kitchen-sink drama is comedy of the year") and lines.size == 49
+  expect lines[48].starts_with("Edith") and lines[48].contains("All together now")
+  expect tab.texts(css(".unresolved b"))
+    == ["Where Desmond’s hat went", "Walter keeps a straight face", "Edith’s catchphrase"]
 }
