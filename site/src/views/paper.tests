@@ -1,4 +1,7 @@
-import test_tabs { BrowserTab, css, open_tab }
+import test_tabs { BrowserTab, css, open_tab, wait }
+import ../recording
+import ../rehearsal { drawn_signs, performed }
+import ../show { Rules }
 import ../sound/loudspeaker { Loudspeaker }
 import ../studio { Silence, on_air, perform }
 
@@ -56,13 +59,15 @@ test "a downloaded transcript lists the same loose ends as the credits" {
   expect titles.size > 0 and loose_ends == titles.map(title => "- {title} (a heartache)\n").join("")
 }
 
-// A test's printout isn't split into sheets, but the sheets end where the studio does. So whatever
-// reaches past that is lost.
+// A test's printout isn't split into sheets. But paper can't be scrolled, so whatever reaches past
+// a box that it's in is lost.
 fn is_printed_whole(tab: BrowserTab, width: Int, height: Int) -> Bool {
   tab.resize(width, height)
-  studio = tab.bounding_box(css(".studio"))
-  tab.bounding_boxes(css(".review, .roll li, .paper p"))
-    .all(it => it.y >= studio.y and it.y + it.height <= studio.y + studio.height)
+  [".studio", ".ending", ".credits", ".desk"].all(selector => {
+    box = tab.bounding_box(css(selector))
+    tab.bounding_boxes(css("{selector} :is(h2, h3, li, p)"))
+      .all(it => it.y >= box.y and it.y + it.height <= box.y + box.height)
+  }) and not tab.overflows_horizontally(css("html, .credits, .desk"))
 }
 
 test "the longest show is printed whole on A4 and Letter, either way up" {
@@ -79,4 +84,21 @@ test "the longest show is printed whole on A4 and Letter, either way up" {
   expect lines[48].starts_with("Edith") and lines[48].contains("All together now")
   expect tab.texts(css(".unresolved b"))
     == ["Where Desmond’s hat went", "Walter keeps a straight face", "Edith’s catchphrase"]
+}
+
+test "so is any show, on paper of any size, even while its credits are still fading in" {
+  set_time_limit(120s)
+  (eagerness, rules) = each((u8(0), Rules.building), (130, :building), (255, :separate))
+  tab = open_tab("/?signs={recording.record(performed(drawn_signs(1, eagerness), rules))}")
+  tab.set_printing(true)
+  at_once = tab.bounding_box(css(".roll"))
+
+  // These are A5, Legal and A3.
+  for (short, long) in [(484, 718), (740, 1268), (1047, 1512)] {
+    expect is_printed_whole(tab, short, long) and is_printed_whole(tab, long, short)
+  }
+
+  tab.resize(1280, 800)
+  wait(3s)
+  expect tab.bounding_box(css(".roll")) == at_once
 }
