@@ -28,7 +28,8 @@ during a line waits for its end, and pressing it again takes it back.
   over, and in a rerun too. Once one is lit, the caption says whether it played the thread up or
   complicated it.
 - The credits come with a review, and a transcript to copy or download. Their address is a link to
-  that show, which a friend can read or watch as a rerun.
+  that show, which a friend can read or watch as a rerun. A printout has the review, the credits
+  and the whole transcript, either way up.
 - A show is kept in its address as it goes. After a reload you can **Carry on** from the line that
   was on air, and Back from a new show returns to the one before.
 - The page synthesizes the crowd, the organ and the actors’ wordless voices itself. **Read aloud**
@@ -183,6 +184,8 @@ These are only tested:
   sizes of window, from 320 × 560 and 568 × 320 up, with touch and without, and in a rerun too. With
   touch, every button is at least 36 pixels each way. A notice hides none but the stage. In five
   sizes, the picture has just those who are on stage, at each entrance and exit.
+- **Printing.** With the print styles, nothing in the review, the credits or the transcript is cut
+  off on five sizes of paper, either way up. Splitting that into sheets was only checked by hand.
 - **Read aloud.** With a fake voice, two voices never talk at once, whatever the listener presses.
 - **The page’s state** has four `tested claim`s in `broadcast.stet`, which page tests check after
   each event: a rerun matches its original so far, the credits are up just when the show is over,

@@ -67,6 +67,11 @@ body { color: var(--cream); background: var(--house) }
   .studio:has(.on-air) .toasts { max-width: 40vw }
 }
 
+/* Paper can't be scrolled, so a printout of any width is one column, as long as it needs. */
+@media print {
+  .studio { display: block; height: auto }
+}
+
 @media (prefers-reduced-motion: reduce) {
   .stage *, .audience *, .roll, .open li { animation: none !important; transition: none !important }
 }

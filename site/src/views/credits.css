@@ -60,3 +60,11 @@ li i { text-align: left; color: var(--tint, var(--dim)) }
   .roll { font-size: 1rem }
   .unresolved li, .resolved li { grid-template-columns: 5fr 2fr }
 }
+
+/* A printer leaves out the black, and would catch the credits as they fade in. */
+@media print {
+  .ending { display: block }
+  .credits { overflow-y: visible; color: var(--ink); background: white }
+  .roll { animation: none }
+  h3, li i { color: var(--deep, var(--ink)) }
+}

@@ -44,3 +44,8 @@ mark {
 @media (max-width: 56rem) {
   .paper { --names: 4.5rem; font-size: 0.85rem }
 }
+
+@media print {
+  .desk { overflow-y: visible }
+  .sharing { position: static }
+}

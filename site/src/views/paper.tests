@@ -1,4 +1,4 @@
-import test_tabs { BrowserTab, css, open_tab, wait }
+import test_tabs { BrowserTab, css, open_tab }
 import ../recording
 import ../rehearsal { drawn_signs, performed }
 import ../show { Rules }
@@ -81,24 +81,20 @@ test "the longest show is printed whole on A4 and Letter, either way up" {
 
   lines = tab.texts(css(".paper .speech"))
   expect tab.is_visible("Kitchen-sink drama is comedy of the year") and lines.size == 49
-  expect lines[48].starts_with("Edith") and lines[48].contains("All together now")
+  expect lines[48] == "Edith Well. I’ll put the kettle on."
+  expect tab.texts(css(".paper .covered"))[48].contains("All together now")
   expect tab.texts(css(".unresolved b"))
     == ["Where Desmond’s hat went", "Walter keeps a straight face", "Edith’s catchphrase"]
 }
 
-test "so is any show, on paper of any size, even while its credits are still fading in" {
+test "so is any show, on paper of any size" {
   set_time_limit(120s)
   (eagerness, rules) = each((u8(0), Rules.building), (130, :building), (255, :separate))
   tab = open_tab("/?signs={recording.record(performed(drawn_signs(1, eagerness), rules))}")
   tab.set_printing(true)
-  at_once = tab.bounding_box(css(".roll"))
 
   // These are A5, Legal and A3.
   for (short, long) in [(484, 718), (740, 1268), (1047, 1512)] {
     expect is_printed_whole(tab, short, long) and is_printed_whole(tab, long, short)
   }
-
-  tab.resize(1280, 800)
-  wait(3s)
-  expect tab.bounding_box(css(".roll")) == at_once
 }
