@@ -1,6 +1,6 @@
 import test_tabs { BrowserTab, css, open_tab }
 import ../sound/loudspeaker { Loudspeaker }
-import ../studio { Silence, fill_the_slot, light, old_show_on_air, on_air, skip_to }
+import ../studio { Silence, fill_the_slot, light, old_show_on_air, on_air, skip_to, words }
 
 with test_tabs, Loudspeaker = Silence {}
 
@@ -105,4 +105,30 @@ test "the instructions mention Take back, and its key" {
   expect tab.has_text(css(".steps"), "Take back removes the latest one")
   expect tab.texts(css("aside kbd")).last() == "T"
     and tab.has_text(css("aside"), "takes a sign back")
+}
+
+test "a thread isn't up next until its scene's first line has begun" {
+  tab = open_tab("/?so-far=2ogoooooo")
+  tab.click("Carry on")
+  tab.click("Hold")
+  tab.click("Next")
+  expect tab.is_visible("Scene 2") and titles(tab) == ["What’s in the shed?"]
+  expect statuses(tab) == ["Ready, once the scene opens"] and tab.count(css(".open .next")) == 0
+  tab.click("Next")
+  expect words(tab).starts_with("That’s a very large marrow, Mr. Tebbutt")
+  expect statuses(tab) == ["Up next"] and tab.count(css(".open .next")) == 1
+  tab.click("Next")
+  expect words(tab).starts_with("The shed is a rocket")
+}
+
+test "nor while a sign is standing by that will put an older thread's reply first" {
+  tab = open_tab("/?so-far=2ggoo")
+  tab.click("Carry on")
+  expect statuses(tab) == ["Waiting for scene 2", "Up next"]
+  tab.click("Gasp")
+  expect statuses(tab)[1] == "Up next"
+  tab.click("Laugh")
+  expect statuses(tab)[1] == "Ready, behind an older thread"
+  tab.click("Next")
+  expect statuses(tab) == ["Up next", "Ready, behind an older thread"]
 }
