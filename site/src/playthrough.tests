@@ -65,6 +65,23 @@ fn check_board(tab: BrowserTab, show: Show) {
   expect tab.texts(css(".paid .name")) == titles(threads.paid_off(show))
 }
 
+// The threads that the board says are up next, which have to be the ones that it marks.
+fn up_next(tab: BrowserTab) -> List<Text> {
+  marked = tab.texts(css(".open .next .title"))
+  expect tab.texts(css(".open .next .waiting")).all(status => status == "Up next")
+  expect tab.texts(css(".open .waiting")).count(status => status == "Up next") == marked.size
+  marked
+}
+
+// The thread whose ad-lib really follows the last line, if that line gets this sign.
+fn heard_next(take show: Show, sign: Sign?) -> List<Text> {
+  if sign is some(lit) { expect show.light(lit) }
+  show.advance()
+  if show.is_over { return [] }
+  thread = show.last_line().answers else return []
+  [show.lines[thread].meaning?.twist.title else panic("a thread has a meaning")]
+}
+
 // These are found from the lines' topics, and not from the thread that each sign is said to be for.
 fn check_later_signs(tab: BrowserTab, show: Show) {
   var listed = List<Text>()
@@ -149,12 +166,18 @@ test "the page follows the rules from the first line to the credits, and so does
 
   var show = Show(saturday.cues, rules)
   while not show.is_over {
-    if tab.count(css(".scene-card")) == 1 { tab.click("Next") }
+    if tab.count(css(".scene-card")) == 1 {
+      expect up_next(tab) == []
+      tab.click("Next")
+    }
+
+    coming = heard_next(show, signs[show.lines.size - 1])
     check_line(tab, show)
     labeled = true_labels(show)
     expect labels(tab) == labeled
     if signs[show.lines.size - 1] is some(sign) {
       if not is_rerun { tab.click(sign.label) }
+      expect up_next(tab).all(title => coming.has(title))
 
       // The crowd reacts, and then the actor covers.
       for _ in 0..2 {
@@ -166,6 +189,7 @@ test "the page follows the rules from the first line to the credits, and so does
       check_cover(tab, show.last_line())
     }
 
+    expect up_next(tab) == coming
     check_board(tab, show)
     check_later_signs(tab, show)
     check_costumes(tab, show)
