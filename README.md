@@ -22,8 +22,11 @@ during a line waits for its end, and pressing it again takes it back.
   notice over the stage names the sign and whose line it was. The button is dimmed when there’s
   none that it can take back, and in a rerun. If it’s too late for the latest sign, T or the dimmed
   button says so in a notice, and changes nothing. With no sign lit, or in a rerun, there’s no notice.
-- The board shows each open thread, and what it’s waiting for. A thread’s card and its entry in the
-  credits show the later signs that it has had, in order. Lines owed includes replies.
+- The board shows each open thread, and what it’s waiting for. One is only “Up next” if its line
+  will be the next that’s heard, counting any sign that’s standing by. During a scene’s card it’s
+  “Ready, once the scene opens”.
+- A thread’s card and its entry in the credits show the later signs that it has had, in order. Lines
+  owed includes replies.
 - During a thread’s own line, each sign says whether it’s free or costs a line, until that line is
   over, and in a rerun too. Once one is lit, the caption says whether it played the thread up or
   complicated it.
@@ -179,7 +182,8 @@ These are only tested:
   viewer presses keys.
 - **The page.** Three new shows and an old one, and their reruns, are read back after every line,
   for the caption, the signs’ labels, voice, costumes and board, and at the end for the credits and
-  transcript. Other tests cover the controls, keys that are held down, the timing and the review.
+  transcript. A thread that’s up next is compared with the line that follows. Other tests cover the
+  controls, keys that are held down, the timing and the review.
 - **The layout.** The controls, stage, words, signs and their labels are in view together in 46
   sizes of window, from 320 × 560 and 568 × 320 up, with touch and without, and in a rerun too. With
   touch, every button is at least 36 pixels each way. A notice hides none but the stage. In five

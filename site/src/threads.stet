@@ -81,11 +81,21 @@ pub fn lines_to_spare(show: Show) -> Int {
   ad_lib_limit - show.ad_lib_count()
 }
 
-// Says what an open thread is waiting for.
-pub fn status(show: Show, line: Int) -> Text {
+// The thread whose line follows the last one. It's none if the sign that's standing by would call
+// for a reply that goes first.
+pub fn next_in_line(show: Show, standing_by: Sign?) -> Int? {
+  var ahead = copy show
+  if standing_by is some(sign) { _ = ahead.light(sign) }
+  if ahead.next_thread() == show.next_thread() { show.next_thread() } else { none }
+}
+
+// Says what an open thread is waiting for. While a scene's card is up, the show's last line is that
+// scene's first, and has yet to be heard.
+pub fn status(show: Show, line: Int, is_next: Bool, is_card_up: Bool) -> Text {
   beat = show.next_beat(line) else return "Paid off"
   match show.obstacle(beat) {
-    none => if show.next_thread() == line { "Up next" } else { "Ready, behind an older thread" }
+    none if not is_next => "Ready, behind an older thread"
+    none => if is_card_up { "Ready, once the scene opens" } else { "Up next" }
     :too_soon(scene) => "Waiting for scene {scene.number}"
     :off_stage(role) => "Waiting for {role.called}"
     :no_time => if lines_to_spare(show) == 0 { "Out of time" } else { "No time left in this scene" }

@@ -50,6 +50,7 @@ view Instructions() {
 view Threads() {
   live open = threads.unresolved(broadcast.performance)
   live paid = threads.paid_off(broadcast.performance)
+  live next = threads.next_in_line(broadcast.performance, broadcast.armed)
 
   <Budget/>
   <h2>"Open threads, oldest first"</h2>
@@ -59,7 +60,9 @@ view Threads() {
     </p>
   }
   <ol class="open">
-    for thread in @open { <OpenThread thread={thread}/> }
+    for thread in @open {
+      <OpenThread thread={thread} is_next={@next == thread.line}/>
+    }
   </ol>
   if not @paid.is_empty() {
     <h2>"Paid off"</h2>
@@ -94,15 +97,15 @@ view Budget() {
   }
 }
 
-view OpenThread(thread: Thread) {
+view OpenThread(thread: Thread, is_next: Bool) {
+  live is_card_up = broadcast.phase == :scene_card
+  live status = threads.status(broadcast.performance, thread.line, is_next, @is_card_up)
+
   // The title would give the cover away, so it waits until the crowd has finished.
   live is_brand_new =
     broadcast.phase == :reaction and thread.line == broadcast.performance.lines.size - 1
 
-  <li
-    class="tint-{thread.meaning.sign.name}"
-    class.next={broadcast.performance.next_thread() == thread.line}
-  >
+  <li class="tint-{thread.meaning.sign.name}" class.next={is_next and not @is_card_up}>
     <b class="title">
       if @is_brand_new {
         "{broadcast.line.speech.speaker.called} is thinking…"
@@ -111,7 +114,7 @@ view OpenThread(thread: Thread) {
       }
     </b>
     <span class="kind">{thread.meaning.sign.meaning}</span>
-    <span class="waiting">{threads.status(broadcast.performance, thread.line)}</span>
+    <span class="waiting">{@status}</span>
     <LaterSigns thread={thread.line}/>
   </li>
 }
