@@ -38,6 +38,15 @@ during a line waits for its end, and pressing it again takes it back.
 - The page synthesizes the crowd, the organ and the actors’ wordless voices itself. **Read aloud**
   has the browser speak the real words, if it can. **Mute** (M) silences everything.
 
+### Limits
+
+- **A callback goes by its topic’s sign, even after a payoff.** So it can seem to forget a payoff
+  that has just been heard. New words would change the transcripts of links that have been shared.
+- **Keys go by their character,** and not by their place. On a French keyboard 1 to 5 need Shift,
+  and with a Russian layout T does nothing. The buttons always work.
+- **A show’s address is its only copy.** So copy the link before going Back and starting another,
+  which drops the later show from the tab’s history.
+
 ## The rules
 
 1. **A line gets at most one sign.** Its speaker carries straight on to justify it. Unless the line
