@@ -275,6 +275,18 @@ test "so are a long line and the long answer to its later sign" {
   expect cover(tab).char_count() > 95 and cramped_sizes(tab, has_touch) == []
 }
 
+test "so are a line and an answer that both wrap, beside the board" {
+  set_time_limit(120s)
+  has_touch = each(true, false)
+  tab = on_air_with(has_touch)
+  tab.press("h")
+  skip_to(tab, "June, will you marry me?")
+  light(tab, "Applaud")
+  skip_to(tab, "Desmond has asked me to marry him, and I’ve said yes!")
+  light(tab, "Applaud")
+  expect cover(tab).char_count() > 85 and cramped_sizes(tab, has_touch) == []
+}
+
 test "so are they in a rerun, which has the most controls" {
   set_time_limit(120s)
   has_touch = each(true, false)
