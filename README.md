@@ -19,9 +19,10 @@ during a line waits for its end, and pressing it again takes it back.
 - **Hold** (H) stops the show after each line, as does hiding the tab. **Next** (N) skips ahead.
   N is the only key that repeats when it’s held down.
 - **Take back** (T) cancels a sign that’s standing by, or else takes back the latest that was lit. A
-  notice over the stage names the sign and whose line it was. The button is dimmed when there’s
-  none that it can take back, and in a rerun. If it’s too late for the latest sign, T or the dimmed
-  button says so in a notice, and changes nothing. With no sign lit, or in a rerun, there’s no notice.
+  notice over the stage names the sign and whose line it was. The button is dimmed when there’s none
+  that it can take back, and in a rerun. If it’s too late for the latest sign, T or the dimmed
+  button says so in a notice, and changes nothing. With no sign lit, or in a rerun, there’s no
+  notice.
 - The board shows each open thread, and what it’s waiting for. One is only “Up next” if its line
   will be the next that’s heard, counting any sign that’s standing by. During a scene’s card it’s
   “Ready, once the scene opens”.

@@ -40,7 +40,7 @@ body { color: var(--cream); background: var(--house) }
   background: var(--house);
 }
 
-.floor { display: grid; grid-template: minmax(0, 1fr) 8.25rem / 100%; overflow: hidden }
+.floor { display: grid; grid-template: minmax(0, 1fr) minmax(8.25rem, max-content) / 100%; overflow: hidden }
 
 /* In the corner, a notice would hide the signs just as they're needed. So during the show the
    newest one goes over the stage. */
