@@ -71,8 +71,8 @@ pub live is_waiting_for_sign = @takes_sign and @phase == :pause
 
 live is_own_show_on_air = @is_on_air and @original is none
 
-pub live can_take_back = @is_own_show_on_air
-  and (@armed is not none or @performance.line_to_take_back() is not none)
+pub live can_take_back =
+  @is_own_show_on_air and (@armed is not none or @performance.line_to_take_back() is not none)
 
 // Each show has its own place in the tab's history, so Back returns to the one before.
 pub fn start() {
