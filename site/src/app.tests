@@ -334,6 +334,20 @@ test "no run of clicks and keys breaks the page" {
   open_tab(each("/", "/?signs=goooooooooooooooooooooooo")).run_random_steps(60)
 }
 
+test "at the credits, the only key that does anything is M" {
+  link = "/?signs=2goooooooooooooooooooooooo"
+  tab = open_tab(link)
+  screen = tab.screen()
+  for key in ["1", "h", "n", "t"] {
+    tab.press(key)
+    expect tab.screen() == screen and tab.address() == link
+  }
+
+  expect tab.attribute("Mute", "aria-pressed") == "false"
+  tab.press("m")
+  expect tab.attribute("Mute", "aria-pressed") == "true"
+}
+
 test "holding N down winds the show on" {
   tab = on_air()
   tab.key_down("n")

@@ -92,6 +92,22 @@ test "a rerun is the show that was shared, whatever its viewer does" {
   expect tab.texts(css(".paper p")) == transcript and tab.address() == link
 }
 
+test "a rerun holds when its tab is hidden, once the line's sign has been justified" {
+  link = "/?signs=2goooooooooooooooooooooooo"
+  tab = open_tab(link)
+  tab.click("Watch the rerun")
+  tab.click("Next")
+  tab.hide()
+  wait(5m)
+  tab.show()
+  expect tab.texts(css(".on-air")) == ["Holding"] and tab.texts(css(".lit .lamp")) == ["Gasp"]
+  expect words(tab) == "We’re out of milk again." and cover(tab).starts_with("That’s nine pints")
+  tab.press("h")
+  expect tab.texts(css(".on-air")) == ["Rerun"]
+  wait(2s)
+  expect words(tab) == "I shall be in the shed for most of the morning." and tab.address() == link
+}
+
 test "leaving a rerun goes back to its credits, and the next show is the viewer's own" {
   tab = open_tab(milk_link)
   tab.click("Watch the rerun")

@@ -1,6 +1,6 @@
 // A show is the one thing that a person makes here, so no reload or new show may lose it.
 import random
-import test_tabs { BrowserTab, css }
+import test_tabs { BrowserTab, css, open_tab }
 import ./play/saturday
 import ./show { Show }
 import ./signs { Sign }
@@ -31,6 +31,43 @@ test "a show that's reloaded before its credits can be carried on" {
   expect cover(tab).ends_with("That’s how good a joke it is.")
   expect tab.texts(css(".open .title")) == ["The joke proposal"]
   expect tab.texts(css(".paid li")) == ["The vanishing milk"]
+}
+
+test "a show that's carried on at the script's last line can still open a thread and pay it off" {
+  tab = open_tab("/?so-far=2{"o".repeat(23)}")
+  expect tab.is_visible("We apologize for the break. The actors are waiting in scene 3.")
+  tab.click("Carry on")
+  tab.click("Hold")
+  expect words(tab) == "Well. I’ll put the kettle on."
+  light(tab, "Gasp")
+  expect cover(tab) == "Four cups, I think. Yes, I know that there are five of us."
+  expect tab.texts(css(".open .title, .open .waiting")) == ["The last pot of tea", "Up next"]
+  tab.click("Next")
+  expect tab.texts(css(".speaker")) == ["Vera"]
+  expect words(tab) == "I changed the cups round, Edith. I always do. Good night, everybody."
+  tab.click("Next")
+  expect tab.is_visible("The End") and tab.address() == "/?signs=2{"o".repeat(22)}go"
+}
+
+test "a sign that's standing by isn't in the address, so a reload forgets it" {
+  tab = open_tab("/?so-far=2go")
+  tab.click("Carry on")
+  tab.press("5")
+  expect tab.texts(css(".armed .lamp")) == ["Boo"] and tab.address() == "/?so-far=2go"
+  tab.reload()
+  tab.click("Carry on")
+  expect words(tab) == "I shall be in the shed for most of the morning."
+  expect tab.count(css(".actor-walter.talking")) == 1
+  expect tab.count(css(".sign.lit, .sign.armed")) == 0
+}
+
+test "a tracking parameter doesn't damage a link, and is dropped once the show goes on" {
+  tab = open_tab("/?so-far=2go&utm_source=x")
+  expect tab.texts(css(".invitation"))
+    == ["We apologize for the break. The actors are waiting in scene 1."]
+  tab.click("Carry on")
+  tab.click("Next")
+  expect tab.address() == "/?so-far=2goo"
 }
 
 // The shows that the tab's history should hold, oldest first, and the one that it's at.

@@ -103,3 +103,23 @@ test "later signs count for the billing and the headline" {
   expect tab.texts(css(".cast i"))
     == ["the suspect", "the father", "the comic", "her young man", "the comic"]
 }
+
+test "a link with no signs opens at a review of one star, which says what five would take" {
+  tab = open_tab("/?signs=2{"o".repeat(23)}")
+  expect tab.texts(css(".review h2, .review p")) == [
+    "Family has tea",
+    "★☆☆☆☆",
+    "The audience sat in perfect silence, and so did the plot.",
+    "Five stars takes 12 payoffs and no loose ends.",
+  ]
+}
+
+test "seven loose ends cost two stars, and an actor can be billed for all five signs" {
+  tab = open_tab("/?signs=2lgasblgasblgasblgasblgasblgasblgasblgasblgasblgas")
+  expect tab.texts(css(".stars, .verdict"))
+    == ["★★☆☆☆", "10 threads paid off, and 7 left hanging. The switchboard is jammed."]
+
+  cast = tab.texts(css(".cast li"))
+  expect cast[0] == "Edith the comic, suspect, hero, broken heart and villain"
+  expect cast[4] == "Vera the comic, suspect, broken heart and villain"
+}

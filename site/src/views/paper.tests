@@ -59,6 +59,14 @@ test "a downloaded transcript lists the same loose ends as the credits" {
   expect titles.size > 0 and loose_ends == titles.map(title => "- {title} (a heartache)\n").join("")
 }
 
+test "Copy link says that it worked, and a download is named after the play" {
+  tab = open_tab("/?signs=2{"o".repeat(23)}")
+  tab.click("Copy link")
+  expect tab.is_visible("The link is copied.")
+  tab.click("Download")
+  expect tab.downloads().map(file => copy file.name) == ["an-ordinary-saturday.txt"]
+}
+
 // A test's printout isn't split into sheets. But paper can't be scrolled, so whatever reaches past
 // a box that it's in is lost.
 fn is_printed_whole(tab: BrowserTab, width: Int, height: Int) -> Bool {
