@@ -14,7 +14,8 @@ import ./script { Cue, Scene, Script, Speech, Twist, ad_lib_limit, next_scene, s
 import ./signs { Sign }
 import ./stock
 
-part show/lines, show/lookups, show/lighting, show/advancing
+part show/lines, show/lookups, show/advancing
+part show/lighting, show/lighting_specs
 part show/taking_back, show/taking_back_proofs
 
 // A sign on one of a thread's own lines is `building` on that thread. In links that were shared

@@ -29,101 +29,30 @@ pub fn Show.effect(self, sign: Sign) -> Effect {
 
 // Gives the last line its sign. Returns false if it has one already, or the show is over.
 pub fn Show.light(edit self, sign: Sign) -> Bool {
-  spec last = old @lines.size - 1
+  spec before = old self
   spec host = old @thread_on_air()
-  claim result == (not old @is_over and (old @lines)[last].sign() is none)
-  claim if not result { identical(self, old self) }
-  claim if result {
-    @lines[last].sign() == sign and @is_open(last) == (host is none)
-  }
-
   claim never panics
 
-  // A sign on a thread's own line goes to that thread, and no thread opens or closes. A laugh at a
-  // written payoff gets its topper. Any other gets its sign's next pattern, with the line's detail.
-  claim if result and host is some(thread) {
-    twist = @lines[thread].meaning?.twist
-    used = (old @lines).count(line => line.later?.sign == sign)
-    @lines[last].meaning is none
-      and (every at in 0..@lines.size { @is_open(at) == old @is_open(at) })
-      and @lines[last].later is some(later)
-      and later.thread == thread
-      and if sign == :laugh
-          and twist?.payoff == @lines[last].speech
-          and twist?.topper is some(topper) {
-            later.answer == topper
-          } else {
-            later.answer == patterns.answer(sign, @lines[last].speech.detail, used)
-          }
+  // Rule 1. Only the last line can get a sign, and only once.
+  claim result == (not before.is_over and before.last_line().sign() is none)
+  claim if not result { identical(self, before) }
+  claim if result {
+    @last_line().sign() == sign and @is_open(@lines.size - 1) == (host is none)
   }
 
-  // There's a reply just if the sign complicates the thread. It's from the line's listener to its
-  // speaker, in the sign's next pattern, and has the thread's first sign and its cover's detail.
-  claim if result and host is some(thread) {
-    said = @lines[last].speech
-    used = (old @lines).count(line => line.later?.sign == sign and line.later?.reply is not none)
-    if old @effect(sign) == :complicates {
-      @lines[last].later?.reply is some(reply)
-        and @lines[thread].meaning is some(first)
-        and reply.speaker == said.listener
-        and reply.listener == said.speaker
-        and reply.words == patterns.reply(sign, first.sign, first.twist.detail, used)
-        and reply.detail == first.twist.detail
-    } else {
-      @lines[last].later?.reply is none
-    }
-  }
+  claim only_last_sign_changed(before, self)
+
+  // Rule 2. A sign that opens a thread gets the right twist, and no earlier meaning changes.
+  claim if result and host is none { got_right_twist(before, self, sign) }
+  claim meanings_are_kept(before, self)
+
+  // Rule 3. A sign on a thread's own line goes to that thread, at the price that was shown.
+  claim if result and host is some(thread) { went_to_thread(before, self, sign, thread) }
+  claim if result and host is some(thread) { got_right_reply(before, self, sign, thread) }
+  claim if result and host is some(thread) { cost_its_price(before, self, sign, thread) }
 
   // Lighting a sign changes no sign's price, so the prices can stay up until the line is over.
-  claim every other: Sign { @effect(other) == old @effect(other) }
-
-  // A sign that was shown as free adds nothing to what any thread is owed. One that was shown as
-  // costing a line adds just a reply, to its own thread.
-  claim if result and host is not none {
-    every at, line in old @lines {
-      @lines[at].beat_count() == line.beat_count()
-        and @beats_played(at) == old @beats_played(at)
-        and if at == host and old @effect(sign) == :complicates {
-          reply_owed(old @lines, at) is none and reply_owed(@lines, at) is not none
-        } else {
-          reply_owed(@lines, at) == reply_owed(old @lines, at)
-        }
-    }
-  }
-
-  // Off a thread's own lines, a line that brings up a topic gets the twist that was written for its
-  // sign. Any other gets that sign's next stock twist, about its own topic and between its own two
-  // actors.
-  claim if result and host is none {
-    lit = @lines[last]
-    if lit.answers is none and @cue().part is :fresh(twists) {
-      lit.meaning == Meaning { sign, twist: twists.get(sign), is_stock: false }
-    } else {
-      used = (old @lines).count(line => line.sign() == sign and line.meaning?.is_stock == true)
-      lit.meaning
-        == Meaning { sign, twist: stock.twist(sign, lit.speech, lit.topic, used), is_stock: true }
-    }
-  }
-
-  // A sign on a line whose topic has come up before, such as an ad-lib or a callback, leaves every
-  // topic's meaning alone. One that was let pass still means nothing.
-  claim if (old @lines)[..last].any(line => line.topic == @lines[last].topic) {
-    every line in @lines { @sign_for(line.topic) == old @sign_for(line.topic) }
-  }
-
-  // Once a topic means something, no later sign changes that.
-  claim every line in old @lines {
-    old @sign_for(line.topic) is none or @sign_for(line.topic) == old @sign_for(line.topic)
-  }
-
-  // No other line is touched, and nothing that was said is unsaid.
-  claim @lines.size == old @lines.size and @place == old @place and @is_over == old @is_over
-  claim every i in 0..last { identical(@lines[i], (old @lines)[i]) }
-  claim identical(@lines[last], Line {
-    ..(old @lines)[last],
-    meaning: @lines[last].meaning,
-    later: @lines[last].later,
-  })
+  claim every other: Sign { @effect(other) == before.effect(other) }
 
   if @is_over or @last_line().sign() is not none { return false }
   if @thread_on_air() is some(thread) {
