@@ -12,6 +12,8 @@ pub table Scene | number: Int | title: Str              | allowance: Int {
   parlour       | 3           | "The parlour, evening"  | ad_lib_limit
 }
 
+pub const first_scene = Scene.kitchen
+
 // The last scene has nothing after it, so it's its own next.
 pub table next_scene(scene: Scene) -> Scene {
   :kitchen => :garden

@@ -10,7 +10,7 @@
 //   7. The latest sign can be taken back    Show.take_back, in show/taking_back.stet
 import ./cast { Role }
 import ./patterns
-import ./script { Cue, Scene, Script, Speech, Twist, ad_lib_limit, next_scene, say }
+import ./script { Cue, Scene, Script, Speech, Twist, ad_lib_limit, first_scene, next_scene, say }
 import ./signs { Sign }
 import ./stock
 

@@ -57,7 +57,7 @@ pub fn reply_owed(lines: [Line], thread: Int) -> Speech? {
 
 // This is none once the thread has been paid off, and for a line that never opened one.
 pub fn Show.next_beat(self, thread: Int) -> Beat? {
-  // A reply comes ahead of any turn or payoff, and needn't wait for another scene.
+  // A reply comes ahead of any turn or payoff, and can be said from the kitchen on, in any scene.
   claim result
     == if reply_owed(@lines, thread) is some(owed) {
       Beat { speech: owed, earliest: :kitchen, is_reply: true }
@@ -67,7 +67,9 @@ pub fn Show.next_beat(self, thread: Int) -> Beat? {
 
   written = try (try @lines.get(thread)).beat(@beats_played(thread))
   reply = reply_owed(@lines, thread) else return written
-  Beat { speech: reply, earliest: :kitchen, is_reply: true }
+
+  // A reply needn't wait for another scene, and no scene is too soon if the first isn't.
+  Beat { speech: reply, earliest: first_scene, is_reply: true }
 }
 
 pub fn Show.is_open(self, thread: Int) -> Bool {
@@ -78,10 +80,7 @@ pub fn Show.is_open(self, thread: Int) -> Bool {
 
 // Every thread that's still open, oldest first.
 pub fn Show.open_threads(self) -> List<Int> {
-  claim every thread in 0..@lines.size { result.has(thread) == @is_open(thread) }
   claim result == range_list(0, @lines.size).filter(thread => @is_open(thread))
-  claim every thread in result { 0 <= thread < @lines.size }
-  claim every i in 1..result.size { result[i - 1] < result[i] }
 
   var open = List<Int>()
   for thread in 0..@lines.size {

@@ -46,9 +46,16 @@ fn Show.depends_on(self, at: Int, lit: Int) -> Bool {
 
   later = @lines[lit].later else return @thread_of(at) == lit
   if later.reply is none { return false }
-  if @lines[at].answers is some(thread) and thread <= later.thread { return thread == later.thread }
+  if @lines[at].answers is some(thread) {
+    // The complicated thread's next line was the reply that the sign called for.
+    if thread == later.thread { return true }
 
-  // While a reply waits, it holds up its thread's next written line, which might have gone here.
+    // An older thread goes first, whatever the complicated one is owed.
+    if thread < later.thread { return false }
+  }
+
+  // While a reply waits, it holds up its thread's next written line, which might have gone here,
+  // ahead of the script or of a younger thread.
   held_up = @lines[later.thread].beat(@beats_played(later.thread)) else return false
   from_script = @lines[..at].count(line => line.answers is none)
   obstacle_after(@script[from_script - 1], at - from_script, held_up) is none
