@@ -262,7 +262,7 @@ test "the controls, stage, words, signs and labels are in view together, in a wi
   expect cramped_sizes(tab, has_touch) == []
 }
 
-test "so are a long line and the long answer to its later sign" {
+test "so are a long line and the long cover to its later sign" {
   set_time_limit(120s)
   has_touch = each(true, false)
   tab = on_air_with(has_touch)
@@ -275,7 +275,7 @@ test "so are a long line and the long answer to its later sign" {
   expect cover(tab).char_count() > 95 and cramped_sizes(tab, has_touch) == []
 }
 
-test "so are a line and an answer that both wrap, beside the board" {
+test "so are a line and a cover that both wrap, beside the board" {
   set_time_limit(120s)
   has_touch = each(true, false)
   tab = on_air_with(has_touch)

@@ -164,7 +164,7 @@ fn announce(notice: Str) { toasts.show(notice, duration: 3s) }
 
 pub fn toggle_hold() { @is_holding = not @is_holding }
 
-// Skips whatever is playing, but never a sign that's waiting or the actor's answer to it.
+// Skips whatever is playing, but never a sign that's waiting or the actor's cover for it.
 pub fn skip() {
   mixer.hush()
   match @phase {

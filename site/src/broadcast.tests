@@ -92,7 +92,7 @@ test "a rerun is the show that was shared, whatever its viewer does" {
   expect tab.texts(css(".paper p")) == transcript and tab.address() == link
 }
 
-test "a rerun holds when its tab is hidden, once the line's sign has been justified" {
+test "a rerun holds when its tab is hidden, once the actor's cover is over" {
   link = "/?signs=2goooooooooooooooooooooooo"
   tab = open_tab(link)
   tab.click("Watch the rerun")

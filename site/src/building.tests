@@ -12,7 +12,7 @@ fn origin(tab: BrowserTab) -> Text { tab.texts(css(".origin")).join("") }
 
 const all_free = List<Text>.filled(5, "free")
 
-test "a laugh at a payoff is free, and gets an answer that was written for it" {
+test "a laugh at a payoff is free, and gets the topper that was written for it" {
   tab = on_air()
   light(tab, "Gasp")
   go_to_line(tab, 13)
@@ -144,7 +144,7 @@ test "the signs keep their prices until the line is over, after Carry on and in 
   wait_for_pause(tab)
   tab.click("Laugh")
 
-  // The crowd is laughing, then June is answering, and then the show is held.
+  // The crowd is laughing, then June is covering, and then the show is held.
   for delay in [1s, 2s, 1m] {
     wait(delay)
     expect tab.texts(css(".lit .lamp")) == ["Laugh"] and labels(tab) == priced

@@ -30,7 +30,7 @@ data Model {
   debts: List<Debt> = [],
   opened_topics: Map<Text, (Int, Sign)> = Map(),
   stock_used: Map<Sign, Int> = Map(),
-  answers_used: Map<Sign, Int> = Map(),
+  covers_used: Map<Sign, Int> = Map(),
   replies_used: Map<Sign, Int> = Map(),
 }
 
@@ -51,15 +51,15 @@ fn is_playable(owed: Owed, cue: Cue) -> Bool {
 
 fn Model.build(edit self, line: Line, sign: Sign, thread: Int) {
   opening = copy @said[thread].meaning else panic("a thread has a meaning")
-  is_payoff = line.answers is not none and @debts.all(debt => debt.opened_at != thread)
-  answer = if sign == :laugh and is_payoff and not opening.is_stock {
+  is_payoff = line.ad_lib_for is not none and @debts.all(debt => debt.opened_at != thread)
+  cover = if sign == :laugh and is_payoff and not opening.is_stock {
     opening.twist.topper else panic("a written payoff has a topper")
   } else {
-    patterns.answer(sign, line.speech.detail, @answers_used.get(sign) else 0)
+    patterns.cover(sign, line.speech.detail, @covers_used.get(sign) else 0)
   }
 
-  @answers_used.get_or_insert(sign, 0) += 1
-  var later = LaterSign { sign, thread, answer }
+  @covers_used.get_or_insert(sign, 0) += 1
+  var later = LaterSign { sign, thread, cover }
   for edit debt in @debts {
     if debt.opened_at != thread or debt.is_complicated or sign == opening.sign { continue }
     detail = opening.twist.detail
@@ -125,7 +125,7 @@ fn modeled(signs: [Sign?], rules: Rules) -> Model {
       Debt { opened_at, topic, .. } = copy model.debts[oldest]
       model.debts.retain(debt => not debt.owed.is_empty())
       model.say(
-        Line { scene: cue.scene, topic, speech, answers: opened_at, is_reply },
+        Line { scene: cue.scene, topic, speech, ad_lib_for: opened_at, is_reply },
         owner: opened_at,
       )
       ad_libs += 1

@@ -2,15 +2,15 @@
 // after the payoff, so none of them settles anything about the story itself.
 import ./signs { Sign }
 
-// What a speaker says to justify a sign on a line with this detail. `used` is how many later signs
+// The cover that a speaker gives a sign on a line with this detail. `used` is how many later signs
 // of this kind there have been, so that no pattern comes round again too soon.
-pub fn answer(sign: Sign, detail: Str, used: Size) -> Text {
+pub fn cover(sign: Sign, detail: Str, used: Size) -> Text {
   patterns = match sign {
-    :laugh => laughing_answers(detail)
-    :gasp => gasping_answers(detail)
-    :applaud => applauding_answers(detail)
-    :sigh => sighing_answers(detail)
-    :boo => booing_answers(detail)
+    :laugh => laughing_covers(detail)
+    :gasp => gasping_covers(detail)
+    :applaud => applauding_covers(detail)
+    :sigh => sighing_covers(detail)
+    :boo => booing_covers(detail)
   }
 
   patterns[used % patterns.size]
@@ -32,7 +32,7 @@ pub fn reply(sign: Sign, first: Sign, detail: Str, used: Size) -> Text {
   patterns[used % patterns.size]
 }
 
-fn laughing_answers(detail: Str) -> List<Text> {
+fn laughing_covers(detail: Str) -> List<Text> {
   [
     "I’m sorry, I can’t keep a straight face. I was all right until I got to {detail}.",
     "Well, you have to laugh. Just shut your eyes, and picture {detail}.",
@@ -46,7 +46,7 @@ fn laughing_answers(detail: Str) -> List<Text> {
   ]
 }
 
-fn gasping_answers(detail: Str) -> List<Text> {
+fn gasping_covers(detail: Str) -> List<Text> {
   [
     "Keep your voice down. People have disappeared for knowing less about {detail}.",
     "And here’s the odd thing. A man in a raincoat has been asking about {detail}.",
@@ -60,7 +60,7 @@ fn gasping_answers(detail: Str) -> List<Text> {
   ]
 }
 
-fn applauding_answers(detail: Str) -> List<Text> {
+fn applauding_covers(detail: Str) -> List<Text> {
   [
     "Thank you. I think that we can all be proud of {detail}. I know I am.",
     "Yes! Let the Americans have their Elvis. Can they match {detail}?",
@@ -74,7 +74,7 @@ fn applauding_answers(detail: Str) -> List<Text> {
   ]
 }
 
-fn sighing_answers(detail: Str) -> List<Text> {
+fn sighing_covers(detail: Str) -> List<Text> {
   [
     "Forgive me. I can never get as far as {detail} without a lump in my throat.",
     "And one day, there’ll be nobody left who remembers {detail}.",
@@ -88,7 +88,7 @@ fn sighing_answers(detail: Str) -> List<Text> {
   ]
 }
 
-fn booing_answers(detail: Str) -> List<Text> {
+fn booing_covers(detail: Str) -> List<Text> {
   [
     "Boo all you like. I only brought up {detail} to watch you squirm.",
     "And I’ve sold the story of {detail} to the newspapers. With your address.",

@@ -2,34 +2,34 @@ import ./play/proofreading { proofread_speech }
 import ./script { say }
 import ./stories { stock_stories, written_stories }
 
-test "each sign has nine answers of its own, which then come round again" (used: u8) {
-  answers = Sign.all.flat_map(sign => List.filled_by(9, i => answer(sign, "the calf", i)))
-  expect Set.of(answers).size == 5 * 9
-  expect Sign.all.all(sign => answer(sign, "the calf", used) == answer(sign, "the calf", used % 9))
+test "each sign has nine covers of its own, which then come round again" (used: u8) {
+  covers = Sign.all.flat_map(sign => List.filled_by(9, i => cover(sign, "the calf", i)))
+  expect Set.of(covers).size == 5 * 9
+  expect Sign.all.all(sign => cover(sign, "the calf", used) == cover(sign, "the calf", used % 9))
 }
 
-test "each sign draws on its own answers" {
-  expect Sign.all.map(sign => Text(answer(sign, "the calf", 0).first_bytes(10)))
+test "each sign draws on its own covers" {
+  expect Sign.all.map(sign => Text(cover(sign, "the calf", 0).first_bytes(10)))
     == ["I’m sorr", "Keep your ", "Thank you.", "Forgive me", "Boo all yo"]
 }
 
-// No two lines have the same detail, so it follows that no show has the same answer twice.
-test "every answer has its detail, fits the caption, and is unlike any other" {
-  var answers = List<Text>()
+// No two lines have the same detail, so it follows that no show has the same cover twice.
+test "every cover has its detail, fits the caption, and is unlike any other" {
+  var covers = List<Text>()
   for story in written_stories() + stock_stories() {
     for (detail, _) in story.details() {
       for sign in Sign.all {
         for used in 0..9 {
-          words = answer(sign, detail, used)
+          words = cover(sign, detail, used)
           expect words.contains(detail)
           proofread_speech(say(:edith, :walter, words))
-          answers.push(words)
+          covers.push(words)
         }
       }
     }
   }
 
-  expect answers.size > 0 and Set.of(answers).size == answers.size
+  expect covers.size > 0 and Set.of(covers).size == covers.size
 }
 
 // It takes a turn or a callback to complicate a thread.

@@ -78,7 +78,7 @@ fn heard_next(take show: Show, sign: Sign?) -> List<Text> {
   if sign is some(lit) { expect show.light(lit) }
   show.advance()
   if show.is_over { return [] }
-  thread = show.last_line().answers else return []
+  thread = show.last_line().ad_lib_for else return []
   [show.lines[thread].meaning?.twist.title else panic("a thread has a meaning")]
 }
 
@@ -124,7 +124,7 @@ fn check_transcript(tab: BrowserTab, show: Show) {
     }
 
     (name, said) = (line.speech.speaker.called, line.speech.words)
-    shown.push(if line.answers is none { "{name} {said}" } else { "{name} {said} ad lib" })
+    shown.push(if line.ad_lib_for is none { "{name} {said}" } else { "{name} {said} ad lib" })
     var paragraph = "{name.upper_ascii()}: {said}"
     if line.sign() is some(sign) and line.cover() is some(covered) {
       shown.push("{sign.reaction} {covered}")

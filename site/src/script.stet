@@ -29,7 +29,8 @@ pub fn say(speaker: Role, listener: Role, words: Str, detail: Str = "") -> Speec
 }
 
 // What the actors make of a line that gets a reaction. Its speaker carries straight on with the
-// cover. The turn, if there is one, and the payoff are lines of their own, which have to wait.
+// cover, which justifies the sign. The turn, if there is one, and the payoff are lines of their
+// own, which have to wait.
 pub data Twist {
   title: Text,
   cover: Text,
@@ -40,7 +41,7 @@ pub data Twist {
   turn: Speech? = none,
   payoff: Speech,
 
-  // If the payoff gets a laugh, its speaker carries straight on with this. A stock twist has none.
+  // This is the cover for a laugh at the payoff. A stock twist has none.
   topper: Text? = none,
 }
 

@@ -37,7 +37,7 @@ pub type Show {
   claim @place < @lines.size <= @place + 1 + ad_lib_limit
   // An ad-lib is for the thread of an earlier line.
   claim every at, line in @lines {
-    if line.answers is some(thread) { 0 <= thread < at }
+    if line.ad_lib_for is some(thread) { 0 <= thread < at }
   }
   // No method rewrites the script, or unsays a line.
   claim every method {
@@ -71,13 +71,13 @@ pub type Show {
   //
   // An ad-lib keeps to its thread's topic, and no thread is paid off twice.
   claim every line in @lines {
-    if line.answers is some(thread) { line.topic == @lines[thread].topic }
+    if line.ad_lib_for is some(thread) { line.topic == @lines[thread].topic }
   }
   claim every thread, line in @lines { @beats_played(thread) <= line.beat_count() }
   // Unless it's a reply, it's the next written line that its thread was owed, and doesn't come
   // before its scene.
   claim every at, line in @lines {
-    if line.answers is some(thread) and not line.is_reply {
+    if line.ad_lib_for is some(thread) and not line.is_reply {
       @lines[thread].beat(@lines[..at].count(other => other.plays(thread))) is some(beat)
         and line.speech == beat.speech
         and line.scene.number >= beat.earliest.number
@@ -85,11 +85,11 @@ pub type Show {
   }
   // The other lines are the script's, and none of those is skipped or said twice. Each one's words
   // suit the sign that its topic's first line has.
-  claim @lines.count(line => line.answers is none) == @place + 1
+  claim @lines.count(line => line.ad_lib_for is none) == @place + 1
   claim every at, line in @lines {
-    if line.answers is none {
+    if line.ad_lib_for is none {
       earlier = @lines[..at]
-      @script.get(earlier.count(other => other.answers is none)) is some(cue)
+      @script.get(earlier.count(other => other.ad_lib_for is none)) is some(cue)
         and line.follows(cue)
         and line.speech
           == cue.spoken(earlier.first_where(other => other.topic == cue.topic)?.meaning?.sign)
@@ -114,7 +114,7 @@ pub type Show {
   // A thread is complicated once at most. Its next line is then the reply, which is said just once.
   claim every thread: Int { @lines.count(line => line.complicates(thread)) <= 1 }
   claim every at, line in @lines {
-    if line.answers is some(thread) {
+    if line.ad_lib_for is some(thread) {
       owed = reply_owed(@lines[..at], thread)
       if line.is_reply { owed == line.speech } else { owed is none }
     }
@@ -137,8 +137,8 @@ pub type Show {
   //
   // Nobody ad-libs from the wings, or to someone who isn't there.
   claim every at, line in @lines {
-    if line.answers is not none {
-      @script.get(@lines[..at].count(other => other.answers is none) - 1) is some(cue)
+    if line.ad_lib_for is not none {
+      @script.get(@lines[..at].count(other => other.ad_lib_for is none) - 1) is some(cue)
         and line.scene == cue.scene
         and cue.on_stage.has(line.speech.speaker)
         and cue.on_stage.has(line.speech.listener)
@@ -146,17 +146,17 @@ pub type Show {
   }
   // There's time for 5 ad-libs by the end of scene one, 14 by the end of scene two, and 26 in all.
   claim every at, line in @lines {
-    if line.answers is not none {
-      @lines[..at].count(other => other.answers is not none) < [5, 14, 26][line.scene.number - 1]
+    if line.ad_lib_for is not none {
+      @lines[..at].count(other => other.ad_lib_for is not none) < [5, 14, 26][line.scene.number - 1]
     }
   }
   // Going by the signs that stand, no line ever went ahead of an older thread that could be played.
   claim every at, line in @lines {
-    every thread in 0..(line.answers else at) { not could_play(@script, @lines[..at], thread) }
+    every thread in 0..(line.ad_lib_for else at) { not could_play(@script, @lines[..at], thread) }
   }
   // No method lets the script, or a younger thread, go ahead of the oldest that can be played.
   claim every method {
-    if @lines.get(old @lines.size) is some(next) { next.answers == old @next_thread() }
+    if @lines.get(old @lines.size) is some(next) { next.ad_lib_for == old @next_thread() }
   }
 
   // Rule 5: the credits list what's left unresolved.
@@ -192,7 +192,7 @@ pub fn Show.cue(self) -> read Cue { @script[@place] }
 pub fn Show.last_line(self) -> read Line { @lines[@lines.size - 1] }
 
 pub fn Show.ad_lib_count(self) -> Int {
-  claim result == @lines.count(line => line.answers is not none)
+  claim result == @lines.count(line => line.ad_lib_for is not none)
 
   @lines.size - @place - 1
 }

@@ -85,15 +85,15 @@ test "the oldest thread goes first, but one that can't be played holds up no oth
 test "in an old show, a sign on an ad-lib opens a thread, and leaves its topic's meaning alone" {
   show = played([:gasp, none, none, :laugh], :separate)
   expect show.sign_for("milk") == :gasp and words(show).has("odd")
-  expect show.lines.filter_map(line => line.answers) == [0, 0, 3]
+  expect show.lines.filter_map(line => line.ad_lib_for) == [0, 0, 3]
 }
 
 test "in an old show, a sign on an ad-lib is paid off with a line about that ad-lib's thread" {
   // The milk's turn is the fourth line, and comes after the script's line about the clock.
   show = played([:gasp, none, none, :laugh], :separate)
-  reply = show.lines.first_where(line => line.answers == 3) else panic("it was never paid off")
-  expect reply.topic == "milk" and reply.speech.words.contains("your bit about milk")
-  expect reply.speech.speaker == :june and reply.speech.listener == :edith
+  payoff = show.lines.first_where(it => it.ad_lib_for == 3) else panic("it was never paid off")
+  expect payoff.topic == "milk" and payoff.speech.words.contains("your bit about milk")
+  expect payoff.speech.speaker == :june and payoff.speech.listener == :edith
 }
 
 test "a sign on a callback doesn't give a meaning to a topic that was let pass" {

@@ -1,14 +1,15 @@
-// The company's stock twists, for an ad-lib or a callback. Its topic may mean something already, so
-// these are about the remark and whoever made it, and never undo the topic's own twist.
+// The company's stock twists, for a sign that opens a thread on a line with no twists of its own.
+// In a new show that's a callback whose topic was let pass. In an old show it's any callback or
+// ad-lib, whose topic may mean something already. So these are about the remark and whoever made
+// it, and never undo the topic's own twist.
 import ./script { Speech, Twist, say }
 import ./signs { Sign }
 
-// The reply is the payoff, and comes from whoever the remark was made to. The detail is the
-// reply's.
-data Routine { title: Text, cover: Text, reply: Text, detail: Text }
+// The payoff comes from whoever the remark was made to, and the detail is the payoff's.
+data Routine { title: Text, cover: Text, payoff: Text, detail: Text }
 
-fn routine(title: Str, cover: Str, reply: Str, detail: Str) -> Routine {
-  Routine { title, cover, reply, detail }
+fn routine(title: Str, cover: Str, payoff: Str, detail: Str) -> Routine {
+  Routine { title, cover, payoff, detail }
 }
 
 // `used` is how many stock twists this sign has had, so that none comes round again too soon.
@@ -26,8 +27,8 @@ pub fn twist(sign: Sign, speech: Speech, topic: Str, used: Size) -> Twist {
     :boo => outrages(name, topic)
   }
 
-  Routine { title, cover, reply, detail } = routines[used % routines.size]
-  Twist { title, cover, payoff: say(speech.listener, speech.speaker, reply, detail) }
+  Routine { title, cover, payoff, detail } = routines[used % routines.size]
+  Twist { title, cover, payoff: say(speech.listener, speech.speaker, payoff, detail) }
 }
 
 fn jokes(name: Str, topic: Str) -> List<Routine> {

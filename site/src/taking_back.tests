@@ -47,7 +47,7 @@ fn expect_too_late(tab: BrowserTab, sign: Str, speaker: Str) {
   expect Loudspeaker.hush.calls.size == hushes
 }
 
-test "a sign is taken back while it's being justified, and the line can have another" {
+test "a sign is taken back during its cover, and the line can have another" {
   tab = on_air()
   light(tab, "Laugh")
   expect tab.count(css(".actor-edith.talking .mark-laugh")) == 1

@@ -116,7 +116,7 @@ pub fn origin(show: Show, at: Int) -> (Link, Thread)? {
   claim if result is some((_, thread)) { show.lines.get(thread.line)?.meaning == thread.meaning }
 
   // An ad-lib names its own thread, and is only called a reply or a payoff if that's what it is.
-  claim if show.lines[at].answers is some(opened) {
+  claim if show.lines[at].ad_lib_for is some(opened) {
     result is some((link, thread))
       and thread.line == opened
       and link != :recalls
@@ -126,7 +126,7 @@ pub fn origin(show: Show, at: Int) -> (Link, Thread)? {
   }
 
   // A scripted line recalls the first line on its topic, if that was given a meaning.
-  claim if show.lines[at].answers is none {
+  claim if show.lines[at].ad_lib_for is none {
     first = show.lines[..at].find_where(other => other.topic == show.lines[at].topic)
     if first is some(opened) and show.lines[opened].meaning is not none {
       result is some((:recalls, thread)) and thread.line == opened
@@ -136,7 +136,7 @@ pub fn origin(show: Show, at: Int) -> (Link, Thread)? {
   }
 
   thread = try thread_at(show, try show.thread_of(at))
-  if show.lines[at].answers is none { return (:recalls, thread) }
+  if show.lines[at].ad_lib_for is none { return (:recalls, thread) }
   if show.lines[at].is_reply { return (:replies, thread) }
   played = show.lines[..at + 1].count(other => other.plays(thread.line))
   (if played == show.lines[thread.line].beat_count() { :pays_off } else { :picks_up }, thread)

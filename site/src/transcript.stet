@@ -16,7 +16,7 @@ pub fn entries(show: Show) -> List<Entry> {
     if entry is :speech(line) and line.meaning is some(meaning) {
       result.get(at + 1) == Entry.reaction(meaning.sign, meaning.twist.cover)
     } else if entry is :speech(line) and line.later is some(later) {
-      result.get(at + 1) == Entry.reaction(later.sign, later.answer)
+      result.get(at + 1) == Entry.reaction(later.sign, later.cover)
     }
   }
 

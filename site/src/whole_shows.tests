@@ -13,7 +13,7 @@ fn titles(listed: [Thread]) -> List<Text> { listed.map(thread => thread.meaning.
 fn with_every_line_lit(opening: Sign, other: Sign) -> Show {
   var show = Show(saturday.cues)
   while not show.is_over {
-    is_fresh = show.last_line().answers is none and show.cue().part is :fresh(_)
+    is_fresh = show.last_line().ad_lib_for is none and show.cue().part is :fresh(_)
     expect show.light(if is_fresh { opening } else { other })
     show.advance()
   }
@@ -22,10 +22,10 @@ fn with_every_line_lit(opening: Sign, other: Sign) -> Show {
 }
 
 // The pattern that these words were made from, if they were.
-fn answer_pattern(line: Line) -> Int? {
+fn cover_pattern(line: Line) -> Int? {
   later = try line.later
   for used in 0..9 {
-    if patterns.answer(later.sign, line.speech.detail, used) == later.answer { return used }
+    if patterns.cover(later.sign, line.speech.detail, used) == later.cover { return used }
   }
 
   none
@@ -56,7 +56,7 @@ fn check_nothing_repeats(show: Show) {
       if line.is_reply and reply_pattern(line, sign) is some(pattern) { used.push((true, pattern)) }
       if line.sign() == sign {
         lightings += 1
-        if answer_pattern(line) is some(pattern) { used.push((false, pattern)) }
+        if cover_pattern(line) is some(pattern) { used.push((false, pattern)) }
       }
 
       for pattern in used {
@@ -72,7 +72,7 @@ test "a reply that there's no time for waits, and still comes ahead of its threa
   expect show.lines.count(line => line.sign() == :gasp) == 17
   (turn, reply, payoff) = (show.lines[9], show.lines[18], show.lines[19])
   expect turn.speech.words.starts_with("A letter from Canada, I hear.")
-  expect reply.is_reply and reply.answers == turn.answers
+  expect reply.is_reply and reply.ad_lib_for == turn.ad_lib_for
   expect reply.speech.speaker == :edith and reply.speech.listener == :vera
   expect payoff.speech.words.starts_with("The letter’s from my twin.")
   expect show.lines.size == 49 and threads.paid_off(show).size == 8
@@ -108,7 +108,7 @@ test "nor in any other show" (seed: u32, eagerness: u8, favorite: Sign, other: S
   }))))
 }
 
-test "a laugh at any of the written payoffs gets that payoff's own answer" {
+test "a laugh at any of the written payoffs gets that payoff's topper" {
   var toppers = Set<Text>()
   for place, cue in saturday.cues {
     :fresh(twists) = cue.part else continue
@@ -127,7 +127,7 @@ test "a laugh at any of the written payoffs gets that payoff's own answer" {
   expect toppers.size == 85
 }
 
-test "an answer or a reply picks up only what its own story has had so far" (
+test "a cover or a reply picks up only what its own story has had so far" (
   seed: u32,
   eagerness: u8,
 ) {
@@ -135,10 +135,10 @@ test "an answer or a reply picks up only what its own story has had so far" (
   for line in show.lines {
     later = line.later else continue
     twist = show.lines[later.thread].meaning?.twist else panic("a thread has a meaning")
-    if later.answer == twist.topper {
+    if later.cover == twist.topper {
       expect line.speech == twist.payoff
     } else {
-      expect not line.speech.detail.is_empty() and later.answer.contains(line.speech.detail)
+      expect not line.speech.detail.is_empty() and later.cover.contains(line.speech.detail)
     }
 
     if later.reply is some(reply) {

@@ -76,7 +76,7 @@ pub fn Show.advance(edit self) {
         scene: before.cue().scene,
         topic: before.lines[thread].topic,
         speech: beat.speech,
-        answers: thread,
+        ad_lib_for: thread,
         is_reply: beat.is_reply,
       }
   }
@@ -96,7 +96,7 @@ pub fn Show.advance(edit self) {
       scene: @cue().scene,
       topic,
       speech: beat.speech,
-      answers: thread,
+      ad_lib_for: thread,
       is_reply: beat.is_reply,
     })
   } else if @script.get(@place + 1) is some(cue) {
@@ -113,7 +113,7 @@ fn scripted(cue: Cue, earlier: Sign?) -> Line {
 
 // Whether this is the script's line for that cue, whichever wording it has.
 spec fn Line.follows(self, cue: Cue) -> Bool {
-  @answers is none
+  @ad_lib_for is none
     and not @is_reply
     and @scene == cue.scene
     and @direction == cue.direction
@@ -122,12 +122,12 @@ spec fn Line.follows(self, cue: Cue) -> Bool {
 
 // Whether the thread's next line could have been played, when just these lines had been said.
 spec fn could_play(script: [Cue], said: [Line], thread: Int) -> Bool {
-  cue = script.get(said.count(line => line.answers is none) - 1) else return false
+  cue = script.get(said.count(line => line.ad_lib_for is none) - 1) else return false
   written = said.get(thread)?.beat(said.count(line => line.plays(thread))) else return false
   reply = reply_owed(said, thread)
   speech = reply else written.speech
   (reply is not none or cue.scene.number >= written.earliest.number)
     and cue.on_stage.has(speech.speaker)
     and cue.on_stage.has(speech.listener)
-    and said.count(line => line.answers is not none) < cue.scene.allowance
+    and said.count(line => line.ad_lib_for is not none) < cue.scene.allowance
 }

@@ -67,7 +67,7 @@ pub fn Show.light(edit self, sign: Sign) -> Bool {
 fn Show.later_sign(self, thread: Int, sign: Sign) -> LaterSign {
   first = @lines[thread].meaning else panic("a thread has a meaning")
   reply = if @effect(sign) == :complicates { some(@reply_for(first, sign)) } else { none }
-  LaterSign { sign, thread, answer: @answer_for(first.twist, sign), reply }
+  LaterSign { sign, thread, cover: @cover_for(first.twist, sign), reply }
 }
 
 fn Show.reply_for(self, first: Meaning, sign: Sign) -> Speech {
@@ -77,15 +77,15 @@ fn Show.reply_for(self, first: Meaning, sign: Sign) -> Speech {
   say(speech.listener, speech.speaker, words, first.twist.detail)
 }
 
-fn Show.answer_for(self, twist: Twist, sign: Sign) -> Text {
+fn Show.cover_for(self, twist: Twist, sign: Sign) -> Text {
   speech = @last_line().speech
   if sign == :laugh and speech == twist.payoff and twist.topper is some(topper) { return topper }
-  patterns.answer(sign, speech.detail, @lines.count(line => line.later?.sign == sign))
+  patterns.cover(sign, speech.detail, @lines.count(line => line.later?.sign == sign))
 }
 
 fn Show.meaning_for(self, sign: Sign) -> Meaning {
   line = @last_line()
-  if line.answers is none and @cue().part is :fresh(twists) {
+  if line.ad_lib_for is none and @cue().part is :fresh(twists) {
     return Meaning { sign, twist: twists.get(sign), is_stock: false }
   }
 

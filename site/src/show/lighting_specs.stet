@@ -19,7 +19,7 @@ spec fn only_last_sign_changed(before: Show, after: Show) -> Bool {
 // sign's next stock twist, about its own topic and between its own two actors.
 spec fn got_right_twist(before: Show, after: Show, sign: Sign) -> Bool {
   lit = after.last_line()
-  if lit.answers is none and after.cue().part is :fresh(twists) {
+  if lit.ad_lib_for is none and after.cue().part is :fresh(twists) {
     lit.meaning == Meaning { sign, twist: twists.get(sign), is_stock: false }
   } else {
     used = before.lines.count(line => line.sign() == sign and line.meaning?.is_stock == true)
@@ -51,9 +51,9 @@ spec fn went_to_thread(before: Show, after: Show, sign: Sign, thread: Int) -> Bo
     and lit.later is some(later)
     and later.thread == thread
     and if sign == :laugh and twist?.payoff == lit.speech and twist?.topper is some(topper) {
-      later.answer == topper
+      later.cover == topper
     } else {
-      later.answer == patterns.answer(sign, lit.speech.detail, used)
+      later.cover == patterns.cover(sign, lit.speech.detail, used)
     }
 }
 

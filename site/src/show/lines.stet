@@ -1,20 +1,22 @@
 // A line that has been said, its sign, and the written lines that its thread is owed.
 part of show
 
+// What a sign made of the line that opened a thread.
 pub data Meaning { sign: Sign, twist: Twist, is_stock: Bool }
 
-// A sign on one of a thread's own lines, and what the line's speaker says to justify it. If it
+// A sign on one of a thread's own lines, with the cover that the line's speaker gives it. If it
 // complicates the thread, the line's listener owes a reply.
-pub data LaterSign { sign: Sign, thread: Int, answer: Text, reply: Speech? = none }
+pub data LaterSign { sign: Sign, thread: Int, cover: Text, reply: Speech? = none }
 
-// Giving a line a meaning opens a thread, which is known by that line's position. An ad-lib is a
-// line that `answers` a thread. A line that gets a sign has a `meaning` or a `later`, never both.
+// Giving a line a meaning opens a thread, which is known by that line's position. An ad-lib has its
+// thread in `ad_lib_for`, and a line of the script has none there. A line that gets a sign has a
+// `meaning` or a `later`, never both.
 pub data Line {
   scene: Scene,
   direction: Text = "",
   topic: Text,
   speech: Speech,
-  answers: Int? = none,
+  ad_lib_for: Int? = none,
   is_reply: Bool = false,
   meaning: Meaning? = none,
   later: LaterSign? = none,
@@ -65,13 +67,13 @@ spec fn Line.let_pass(self) -> Line { Line { ..self, meaning: none, later: none 
 pub fn Line.cover(self) -> Text? {
   claim (result is none) == (@sign() is none)
 
-  @meaning?.twist.cover else @later?.answer
+  @meaning?.twist.cover else @later?.cover
 }
 
 // Whether this is the thread's turn or its payoff.
-pub fn Line.plays(self, thread: Int) -> Bool { @answers == thread and not @is_reply }
+pub fn Line.plays(self, thread: Int) -> Bool { @ad_lib_for == thread and not @is_reply }
 
-pub fn Line.replies_in(self, thread: Int) -> Bool { @answers == thread and @is_reply }
+pub fn Line.replies_in(self, thread: Int) -> Bool { @ad_lib_for == thread and @is_reply }
 
 pub fn Line.complicates(self, thread: Int) -> Bool {
   @later is some(later) and later.thread == thread and later.reply is not none

@@ -19,8 +19,8 @@ pub fn Show.sign_for(self, topic: Str) -> Sign? {
 pub fn Show.thread_of(self, at: Int) -> Int? {
   require 0 <= at < @lines.size
 
-  claim if @lines[at].answers is not none { result == @lines[at].answers }
-  claim if @lines[at].answers is none {
+  claim if @lines[at].ad_lib_for is not none { result == @lines[at].ad_lib_for }
+  claim if @lines[at].ad_lib_for is none {
     (result is not none)
         == (@lines[..at].any(line => line.topic == @lines[at].topic)
           and @sign_for(@lines[at].topic) is not none)
@@ -32,7 +32,7 @@ pub fn Show.thread_of(self, at: Int) -> Int? {
   }
 
   line = @lines[at]
-  if line.answers is some(thread) { return thread }
+  if line.ad_lib_for is some(thread) { return thread }
   first = try @lines[..at].find_where(other => other.topic == line.topic)
   if @lines[first].meaning is none { none } else { first }
 }
@@ -62,7 +62,8 @@ pub fn Show.next_beat(self, thread: Int) -> Beat? {
     == if reply_owed(@lines, thread) is some(owed) {
       Beat { speech: owed, earliest: :kitchen, is_reply: true }
     } else {
-      @lines.get(thread)?.beat(@lines.count(line => line.answers == thread and not line.is_reply))
+      @lines.get(thread)
+        ?.beat(@lines.count(line => line.ad_lib_for == thread and not line.is_reply))
     }
 
   written = try (try @lines.get(thread)).beat(@beats_played(thread))

@@ -14,7 +14,7 @@ pub fn Show.line_to_take_back(self) -> Int? {
     every at in lit + 1..@lines.size {
       not @depends_on(at, lit)
         and @thread_of(at) != lit
-        and if @lines[at].answers is some(thread) { not @lines[lit].complicates(thread) }
+        and if @lines[at].ad_lib_for is some(thread) { not @lines[lit].complicates(thread) }
     }
   }
 
@@ -46,7 +46,7 @@ fn Show.depends_on(self, at: Int, lit: Int) -> Bool {
 
   later = @lines[lit].later else return @thread_of(at) == lit
   if later.reply is none { return false }
-  if @lines[at].answers is some(thread) {
+  if @lines[at].ad_lib_for is some(thread) {
     // The complicated thread's next line was the reply that the sign called for.
     if thread == later.thread { return true }
 
@@ -57,7 +57,7 @@ fn Show.depends_on(self, at: Int, lit: Int) -> Bool {
   // While a reply waits, it holds up its thread's next written line, which might have gone here,
   // ahead of the script or of a younger thread.
   held_up = @lines[later.thread].beat(@beats_played(later.thread)) else return false
-  from_script = @lines[..at].count(line => line.answers is none)
+  from_script = @lines[..at].count(line => line.ad_lib_for is none)
   obstacle_after(@script[from_script - 1], at - from_script, held_up) is none
 }
 

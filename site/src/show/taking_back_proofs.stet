@@ -6,11 +6,11 @@ proof fn nothing_was_held_up(show: Show, taken: Int) {
   require show.line_to_take_back() == taken
   claim every at in taken + 1..show.lines.size {
     said = show.lines[..at]
-    every thread in 0..(show.lines[at].answers else at) {
+    every thread in 0..(show.lines[at].ad_lib_for else at) {
       if show.lines[taken].complicates(thread)
           and show.lines[thread].beat(said.count(line => line.plays(thread))) is some(beat)
-          and show.script.get(said.count(line => line.answers is none) - 1) is some(cue) {
-        obstacle_after(cue, said.count(line => line.answers is not none), beat) is not none
+          and show.script.get(said.count(line => line.ad_lib_for is none) - 1) is some(cue) {
+        obstacle_after(cue, said.count(line => line.ad_lib_for is not none), beat) is not none
       }
     }
   }
@@ -25,8 +25,9 @@ proof fn nothing_was_held_up(show: Show, taken: Int) {
 // Whether the thread stood as it did after `at` lines, but for a reply that `taken` called for.
 spec fn is_owed_as_before(before: [Line], after: [Line], taken: Int, at: Int, thread: Int) -> Bool {
   (was, now) = (before[..at], after[..at])
-  now.count(line => line.answers is none) == was.count(line => line.answers is none)
-    and now.count(line => line.answers is not none) == was.count(line => line.answers is not none)
+  now.count(line => line.ad_lib_for is none) == was.count(line => line.ad_lib_for is none)
+    and now.count(line => line.ad_lib_for is not none)
+      == was.count(line => line.ad_lib_for is not none)
     and now.count(line => line.plays(thread)) == was.count(line => line.plays(thread))
     and if taken < at and before[taken].complicates(thread) {
       reply_owed(now, thread) is none

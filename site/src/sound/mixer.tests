@@ -33,7 +33,7 @@ test "the crowd is cut off when the sign that's on air is taken back, and by not
   expect Loudspeaker.hush_crowd.calls.size == 1
 }
 
-test "a justification is never heard if its sign is taken back while the crowd reacts" {
+test "a cover is never heard if its sign is taken back while the crowd reacts" {
   tab = on_air()
   tab.press("h")
   tab.click("Laugh")

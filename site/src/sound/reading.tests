@@ -82,7 +82,7 @@ test "a prompt voice has the stage to itself and is never denied, whatever the l
   always(() => not tab.has_text(css(".studio"), "no voice"), () => fidget(tab, each(1, 2, 3)))
 }
 
-test "a voice stops reading a justification that's taken back, before the next is read"
+test "a voice stops reading a cover that's taken back, before the next is read"
     with Loudspeaker = Reader { is_prompt: true } {
   tab = start_reading()
   light(tab, "Laugh")

@@ -51,7 +51,7 @@ view Typed(entry: transcript.Entry) {
       <b>{line.speech.speaker.called}</b>
       " "
       <span>
-        {line.speech.words} if line.answers is not none { " " <small>"ad lib"</small> }
+        {line.speech.words} if line.ad_lib_for is not none { " " <small>"ad lib"</small> }
       </span>
     </p>
     :reaction(sign, cover) => <p class="covered tint-{sign.name}">
