@@ -220,7 +220,7 @@ It’s all in `site/src`.
 | `show`, `script`, `threads` | The rules |
 | `play/`, `stock`, `patterns` | The words. A link holds only its rules and signs, so changing who says what, or when, can break links |
 | `broadcast` | The page’s state, its address, and the pace of the show |
-| `notices`, `transcript`, `recording` | The review, the transcript and the link |
+| `critic`, `billing`, `transcript`, `recording` | The review, the cast list, the transcript and the link |
 | `stage/`, `views/` | The picture, and the rest of the page |
 | `sound/` | The synthesizer, and the port that plays it |
 

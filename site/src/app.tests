@@ -211,7 +211,7 @@ fn are_easy_to_press(buttons: [BoundingBox], has_touch: Bool) -> Bool {
   )
 }
 
-// A sign's box takes in its lamp and its label. Each question is slow, so this asks few.
+// A sign's box takes in its lamp and its legend. Each question is slow, so this asks few.
 fn fits(tab: BrowserTab, width: Int, height: Int, has_touch: Bool) -> Bool {
   tab.resize(width, height)
   window = BoundingBox { x: 0.0, y: 0.0, width: F64(width), height: F64(height) }
@@ -248,7 +248,7 @@ fn on_air_with(has_touch: Bool) -> BrowserTab {
   tab
 }
 
-test "the controls, stage, words, signs and labels are in view together, in a window of any shape" {
+test "the controls, stage, words, signs and legends are in view together, in a window of any shape" {
   set_time_limit(120s)
   has_touch = each(true, false)
 

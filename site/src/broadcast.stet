@@ -224,7 +224,7 @@ fn begin_line() {
 
 fn begin_pause() {
   @phase = :pause
-  if @origin is some((:pays_off, _)) { mixer.play(:music(:payoff)) }
+  if @origin is some((:payoff, _)) { mixer.play(:music(:payoff)) }
 }
 
 fn roll_credits() {

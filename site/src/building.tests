@@ -2,7 +2,7 @@
 import test_tabs { BrowserTab, css, open_tab, wait }
 import ./sound/loudspeaker { Loudspeaker }
 import ./studio {
-  Silence, cards, cover, finish, go_to_line, labels, light, light_at, on_air, owed, prices,
+  Silence, cards, cover, finish, go_to_line, legends, light, light_at, on_air, owed, prices,
   wait_for_pause, words,
 }
 
@@ -147,18 +147,18 @@ test "the signs keep their prices until the line is over, after Carry on and in 
   // The crowd is laughing, then June is covering, and then the show is held.
   for delay in [1s, 2s, 1m] {
     wait(delay)
-    expect tab.texts(css(".lit .lamp")) == ["Laugh"] and labels(tab) == priced
+    expect tab.texts(css(".lit .lamp")) == ["Laugh"] and legends(tab) == priced
   }
 
   tab.reload()
   tab.click("Carry on")
-  expect labels(tab) == priced
+  expect legends(tab) == priced
 
   _ = finish(tab)
   tab.click("Watch the rerun")
   while not words(tab).starts_with("I’ve found the milk bottles") { tab.click("Next") }
   while words(tab).starts_with("I’ve found the milk bottles") {
-    expect labels(tab) == priced
+    expect legends(tab) == priced
     wait(1s)
   }
 }
@@ -166,12 +166,12 @@ test "the signs keep their prices until the line is over, after Carry on and in 
 test "a sign that gives a meaning names it, and one on a payoff stays free" {
   tab = on_air()
   light(tab, "Gasp")
-  expect labels(tab)[1] == "a clue"
+  expect legends(tab)[1] == "a clue"
   light_at(tab, 13, "Laugh")
-  expect cover(tab).starts_with("He was a very small calf") and labels(tab) == all_free
+  expect cover(tab).starts_with("He was a very small calf") and legends(tab) == all_free
 
   tab.visit("/?so-far=gooo")
   tab.click("Carry on")
   light(tab, "Laugh")
-  expect tab.texts(css(".lit .lamp")) == ["Laugh"] and labels(tab)[0] == "a joke"
+  expect tab.texts(css(".lit .lamp")) == ["Laugh"] and legends(tab)[0] == "a joke"
 }

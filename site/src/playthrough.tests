@@ -9,7 +9,7 @@ import ./show { Line, Rules, Show }
 import ./signs { Sign }
 import ./sound/clips { Clip }
 import ./sound/loudspeaker { Loudspeaker }
-import ./studio { Silence, cover, labels, old_show_on_air, on_air, words }
+import ./studio { Silence, cover, legends, old_show_on_air, on_air, words }
 import ./threads { Thread }
 
 with test_tabs, Loudspeaker = Silence {}
@@ -29,11 +29,11 @@ fn check_line(tab: BrowserTab, show: Show) {
   expect last_heard() == :speech(speech.speaker, speech.words, none)
   origin = threads.origin(show, show.lines.size - 1)
   expect tab.texts(css(".origin")).join("")
-    == (origin.map(((link, thread)) => "{link.verb}: {thread.meaning.twist.title}") else "")
+    == (origin.map(((kind, thread)) => "{kind.verb}: {thread.meaning.twist.title}") else "")
 }
 
 // What each sign does is found by lighting it on a copy of the show, whose last line has none yet.
-fn true_labels(show: Show) -> List<Text> {
+fn true_legends(show: Show) -> List<Text> {
   var found = List<Text>()
   for sign in Sign.all {
     var tried = copy show
@@ -173,8 +173,8 @@ test "the page follows the rules from the first line to the credits, and so does
 
     coming = heard_next(show, signs[show.lines.size - 1])
     check_line(tab, show)
-    labeled = true_labels(show)
-    expect labels(tab) == labeled
+    expected_legends = true_legends(show)
+    expect legends(tab) == expected_legends
     if signs[show.lines.size - 1] is some(sign) {
       if not is_rerun { tab.click(sign.label) }
       expect up_next(tab).all(title => coming.has(title))
@@ -182,7 +182,7 @@ test "the page follows the rules from the first line to the credits, and so does
       // The crowd reacts, and then the actor covers.
       for _ in 0..2 {
         tab.click("Next")
-        expect labels(tab) == labeled
+        expect legends(tab) == expected_legends
       }
 
       expect show.light(sign)

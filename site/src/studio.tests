@@ -41,7 +41,7 @@ pub fn owed(tab: BrowserTab) -> Text { tab.texts(css(".budget dd"))[0] }
 pub fn prices(tab: BrowserTab) -> List<Text> { tab.texts(css(".sign .price")) }
 
 // What it says beneath each sign, after the number of its key.
-pub fn labels(tab: BrowserTab) -> List<Text> {
+pub fn legends(tab: BrowserTab) -> List<Text> {
   tab.texts(css(".sign .legend")).map(text => Text(text[1..].trim()))
 }
 

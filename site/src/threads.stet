@@ -102,42 +102,43 @@ pub fn status(show: Show, line: Int, is_next: Bool, is_card_up: Bool) -> Text {
   }
 }
 
-pub table Link | verb: Str {
-  picks_up     | "Picking up"
-  replies      | "Replying"
-  pays_off     | "Paying off"
-  recalls      | "Remembering"
+// The kinds of line that are a thread's own, and what the caption says that each is doing.
+pub table OwnLine | verb: Str {
+  turn            | "Picking up"
+  reply           | "Replying"
+  payoff          | "Paying off"
+  callback        | "Remembering"
 }
 
 // The earlier thread that a line owes its words to, if there is one.
-pub fn origin(show: Show, at: Int) -> (Link, Thread)? {
+pub fn origin(show: Show, at: Int) -> (OwnLine, Thread)? {
   require 0 <= at < show.lines.size
 
   claim if result is some((_, thread)) { show.lines.get(thread.line)?.meaning == thread.meaning }
 
   // An ad-lib names its own thread, and is only called a reply or a payoff if that's what it is.
   claim if show.lines[at].ad_lib_for is some(opened) {
-    result is some((link, thread))
+    result is some((kind, thread))
       and thread.line == opened
-      and link != :recalls
-      and (link == :replies) == show.lines[at].is_reply
-      and (if link == :pays_off { show.lines[at].speech == thread.meaning.twist.payoff })
-      and (if link == :picks_up { show.lines[at].speech == thread.meaning.twist.turn })
+      and kind != :callback
+      and (kind == :reply) == show.lines[at].is_reply
+      and (if kind == :payoff { show.lines[at].speech == thread.meaning.twist.payoff })
+      and (if kind == :turn { show.lines[at].speech == thread.meaning.twist.turn })
   }
 
   // A scripted line recalls the first line on its topic, if that was given a meaning.
   claim if show.lines[at].ad_lib_for is none {
     first = show.lines[..at].find_where(other => other.topic == show.lines[at].topic)
     if first is some(opened) and show.lines[opened].meaning is not none {
-      result is some((:recalls, thread)) and thread.line == opened
+      result is some((:callback, thread)) and thread.line == opened
     } else {
       result is none
     }
   }
 
   thread = try thread_at(show, try show.thread_of(at))
-  if show.lines[at].ad_lib_for is none { return (:recalls, thread) }
-  if show.lines[at].is_reply { return (:replies, thread) }
+  if show.lines[at].ad_lib_for is none { return (:callback, thread) }
+  if show.lines[at].is_reply { return (:reply, thread) }
   played = show.lines[..at + 1].count(other => other.plays(thread.line))
-  (if played == show.lines[thread.line].beat_count() { :pays_off } else { :picks_up }, thread)
+  (if played == show.lines[thread.line].beat_count() { :payoff } else { :turn }, thread)
 }

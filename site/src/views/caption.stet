@@ -3,7 +3,7 @@ import ../broadcast
 import ../script { Scene }
 import ../show { Line }
 import ../signs { Sign }
-import ../threads { Link }
+import ../threads { OwnLine }
 import ../timing
 
 pub view Caption() {
@@ -42,8 +42,8 @@ view Apology(scene: Scene) {
 }
 
 // Once a thread's own line has a sign, this says what the sign did to the thread.
-fn verb(line: Line, link: Link) -> Text {
-  later = line.later else return link.verb
+fn verb(line: Line, kind: OwnLine) -> Text {
+  later = line.later else return kind.verb
   if later.reply is none { "Playing up" } else { "Complicating" }
 }
 
@@ -58,9 +58,9 @@ view Spoken(line: Line) {
   <p class="slug">
     <b class="speaker">{line.speech.speaker.called}</b>
     if not line.direction.is_empty() { <i class="direction">{line.direction}</i> }
-    if broadcast.origin is some((link, thread)) {
+    if broadcast.origin is some((kind, thread)) {
       <span class="origin tint-{thread.meaning.sign.name}">
-        "{verb(line, link)}: {thread.meaning.twist.title}"
+        "{verb(line, kind)}: {thread.meaning.twist.title}"
       </span>
     }
   </p>

@@ -1,7 +1,8 @@
 // The end of the show.
+import ../billing
 import ../broadcast
 import ../cast { Role }
-import ../notices
+import ../critic
 import ../stage/stage { Stage }
 import ../threads { Thread }
 import ./later_signs { LaterSigns }
@@ -23,7 +24,7 @@ pub view Ending() {
 }
 
 view Review() {
-  live review = notices.review(broadcast.performance)
+  live review = critic.review(broadcast.performance)
 
   <figure class="review" tabindex="-1" autofocus>
     <figcaption>"The Evening Bugle"</figcaption>
@@ -34,7 +35,7 @@ view Review() {
     <p class="verdict">{@review.verdict}</p>
     if @review.stars < 5 {
       <p class="advice">
-        "Five stars takes {notices.paid_for_five_stars} payoffs and no loose ends."
+        "Five stars takes {critic.paid_for_five_stars} payoffs and no loose ends."
       </p>
     }
   </figure>
@@ -55,7 +56,7 @@ view Roll() {
     <h3>"The cast"</h3>
     <ul class="cast">
       for role in Role.all {
-        <li><b>{role.called}</b> " " <i>{notices.billing(broadcast.performance, role)}</i></li>
+        <li><b>{role.called}</b> " " <i>{billing.for_actor(broadcast.performance, role)}</i></li>
       }
     </ul>
   </div>

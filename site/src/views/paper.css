@@ -1,4 +1,4 @@
-.desk { padding: 0 clamp(0.5rem, 2.5vw, 2rem) 2rem; overflow-y: auto }
+.transcript { padding: 0 clamp(0.5rem, 2.5vw, 2rem) 2rem; overflow-y: auto }
 
 .sharing {
   position: sticky;
@@ -46,6 +46,6 @@ mark {
 }
 
 @media print {
-  .desk { overflow-y: visible }
+  .transcript { overflow-y: visible }
   .sharing { position: static }
 }

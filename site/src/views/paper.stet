@@ -20,7 +20,7 @@ action copy_out(text: Text, what: Text) {
 pub view Paper() {
   live text = transcript.text(broadcast.performance)
 
-  <section class="desk" aria-label="Transcript">
+  <section class="transcript" aria-label="Transcript">
     <div class="sharing">
       <button class="small" on.click={copy_out("{window.origin}{router.url}", "link")}>
         <Icon name={icons.link}/>

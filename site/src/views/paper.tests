@@ -71,11 +71,11 @@ test "Copy link says that it worked, and a download is named after the play" {
 // a box that it's in is lost.
 fn is_printed_whole(tab: BrowserTab, width: Int, height: Int) -> Bool {
   tab.resize(width, height)
-  [".studio", ".ending", ".credits", ".desk"].all(selector => {
+  [".studio", ".ending", ".credits", ".transcript"].all(selector => {
     box = tab.bounding_box(css(selector))
     tab.bounding_boxes(css("{selector} :is(h2, h3, li, p)"))
       .all(it => it.y >= box.y and it.y + it.height <= box.y + box.height)
-  }) and not tab.overflows_horizontally(css("html, .credits, .desk"))
+  }) and not tab.overflows_horizontally(css("html, .credits, .transcript"))
 }
 
 test "the longest show is printed whole on A4 and Letter, either way up" {

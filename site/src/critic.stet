@@ -1,8 +1,6 @@
-// What the credits and the morning paper make of a finished show.
-import ./cast { Role }
+// The review that the evening paper's critic gives a finished show.
 import ./show { Show }
 import ./signs { Sign }
-import ./stage/blocking
 import ./threads
 
 pub data Review { headline: Text, verdict: Text, stars: Int }
@@ -47,21 +45,6 @@ fn stars(paid: Int, loose: Int) -> Int {
 
   earned = 1 + [1, 4, 8, paid_for_five_stars].count(needed => paid >= needed)
   max(1, earned - [1, 6].count(tolerated => loose >= tolerated))
-}
-
-table part(sign: Sign) -> Str {
-  :laugh   => "comic"
-  :gasp    => "suspect"
-  :applaud => "hero"
-  :sigh    => "broken heart"
-  :boo     => "villain"
-}
-
-// An actor is credited as whatever the signs made of them.
-pub fn billing(show: Show, role: Role) -> Text {
-  parts = blocking.reputation(role, show.lines).map(sign => Text(part(sign)))
-  last = parts.last() else return role.billing
-  if parts.size == 1 { "the {last}" } else { "the {parts[..parts.size - 1].join(", ")} and {last}" }
 }
 
 expect [0, 1, 3, 4, 8, 11, 12].map(paid => stars(paid, 0)) == [1, 2, 2, 3, 4, 4, 5]
