@@ -1,6 +1,6 @@
-// How the threads of a show are getting on, in the words that the page uses.
+// How the threads of a show are getting on, for the board, the caption and the credits.
 import ./script { ad_lib_limit }
-import ./show { Meaning, Show, reply_owed }
+import ./show { Meaning, Obstacle, Show, reply_owed }
 import ./signs { Sign }
 
 pub data Thread { key line: Int, meaning: Meaning }
@@ -81,25 +81,34 @@ pub fn lines_to_spare(show: Show) -> Int {
   ad_lib_limit - show.ad_lib_count()
 }
 
-// The thread whose line follows the last one. It's none if the sign that's standing by would call
-// for a reply that goes first.
-pub fn next_in_line(show: Show, standing_by: Sign?) -> Int? {
-  var ahead = copy show
-  if standing_by is some(sign) { _ = ahead.light(sign) }
-  if ahead.next_thread() == show.next_thread() { show.next_thread() } else { none }
+// What an open thread is waiting for. It's only `up_next` if its line is the next to be heard.
+pub type Status = up_next | behind_scene_card | behind_older_thread | blocked(Obstacle) | out_of_time
+
+// Each open thread with its status, oldest first. `coming_sign` is one that will light when the
+// last line ends. While a scene's card is up, that line is the scene's first, and is yet to be heard.
+pub fn statuses(show: Show, coming_sign: Sign?, is_scene_card_up: Bool) -> List<(Thread, Status)> {
+  claim result.map(((thread, _)) => thread) == unresolved(show)
+
+  next = next_in_line(show, coming_sign)
+  unresolved(show).map(thread => {
+    beat = show.next_beat(thread.line) else panic("an open thread is owed a line")
+    status: Status = match show.obstacle(beat) {
+      :no_time if lines_to_spare(show) == 0 => :out_of_time
+      some(obstacle) => :blocked(obstacle)
+      none if next != thread.line => :behind_older_thread
+      none => if is_scene_card_up { :behind_scene_card } else { :up_next }
+    }
+
+    (thread, status)
+  })
 }
 
-// Says what an open thread is waiting for. While a scene's card is up, the show's last line is that
-// scene's first, and has yet to be heard.
-pub fn status(show: Show, line: Int, is_next: Bool, is_card_up: Bool) -> Text {
-  beat = show.next_beat(line) else return "Paid off"
-  match show.obstacle(beat) {
-    none if not is_next => "Ready, behind an older thread"
-    none => if is_card_up { "Ready, once the scene opens" } else { "Up next" }
-    :too_soon(scene) => "Waiting for scene {scene.number}"
-    :off_stage(role) => "Waiting for {role.called}"
-    :no_time => if lines_to_spare(show) == 0 { "Out of time" } else { "No time left in this scene" }
-  }
+// The thread whose line follows the last one. It's none if the coming sign would call for a reply
+// that goes first.
+fn next_in_line(show: Show, coming_sign: Sign?) -> Int? {
+  var ahead = copy show
+  if coming_sign is some(sign) { _ = ahead.light(sign) }
+  if ahead.next_thread() == show.next_thread() { show.next_thread() } else { none }
 }
 
 // The kinds of line that are a thread's own, and what the caption says that each is doing.

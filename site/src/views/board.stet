@@ -2,7 +2,7 @@
 import icons { Icon }
 import widgets/shortcuts { KeyCaps }
 import ../broadcast
-import ../threads { Thread }
+import ../threads { Status, Thread }
 import ./later_signs { LaterSigns }
 
 pub view Board() {
@@ -48,9 +48,9 @@ view Instructions() {
 }
 
 view Threads() {
-  live open = threads.unresolved(broadcast.performance)
+  live is_scene_card_up = broadcast.phase == :scene_card
+  live open = threads.statuses(broadcast.performance, broadcast.armed, @is_scene_card_up)
   live paid = threads.paid_off(broadcast.performance)
-  live next = threads.next_in_line(broadcast.performance, broadcast.armed)
 
   <Budget/>
   <h2>"Open threads, oldest first"</h2>
@@ -60,8 +60,8 @@ view Threads() {
     </p>
   }
   <ol class="open">
-    for thread in @open {
-      <OpenThread thread={thread} is_next={@next == thread.line}/>
+    for (thread, status) in @open key thread.line {
+      <OpenThread thread={thread} status={status}/>
     }
   </ol>
   if not @paid.is_empty() {
@@ -97,15 +97,24 @@ view Budget() {
   }
 }
 
-view OpenThread(thread: Thread, is_next: Bool) {
-  live is_card_up = broadcast.phase == :scene_card
-  live status = threads.status(broadcast.performance, thread.line, is_next, @is_card_up)
+fn describe(status: Status) -> Text {
+  match status {
+    :up_next => "Up next"
+    :behind_scene_card => "Ready, once the scene opens"
+    :behind_older_thread => "Ready, behind an older thread"
+    :blocked(:too_soon(scene)) => "Waiting for scene {scene.number}"
+    :blocked(:off_stage(role)) => "Waiting for {role.called}"
+    :blocked(:no_time) => "No time left in this scene"
+    :out_of_time => "Out of time"
+  }
+}
 
+view OpenThread(thread: Thread, status: Status) {
   // The title would give the cover away, so it waits until the crowd has finished.
   live is_brand_new =
     broadcast.phase == :reaction and thread.line == broadcast.performance.lines.size - 1
 
-  <li class="tint-{thread.meaning.sign.name}" class.next={is_next and not @is_card_up}>
+  <li class="tint-{thread.meaning.sign.name}" class.next={status == :up_next}>
     <b class="title">
       if @is_brand_new {
         "{broadcast.line.speech.speaker.called} is thinking…"
@@ -114,7 +123,7 @@ view OpenThread(thread: Thread, is_next: Bool) {
       }
     </b>
     <span class="kind">{thread.meaning.sign.meaning}</span>
-    <span class="waiting">{@status}</span>
+    <span class="waiting">{describe(status)}</span>
     <LaterSigns thread={thread.line}/>
   </li>
 }
