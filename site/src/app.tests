@@ -12,7 +12,7 @@ test "nothing happens until the show goes on air, and then it runs by itself" {
   tab.press("2")
   expect tab.count(css(".audience.doing-gasp")) == 1
   wait(1m)
-  expect words(tab) == "" and tab.count(css(".sign.lit, .sign.armed")) == 0
+  expect words(tab) == "" and tab.count(css(".sign.lit, .sign.standing-by")) == 0
   tab.click("Go on air")
   wait(3s)
   expect words(tab) == milk and tab.texts(css(".speaker")) == ["Edith"]
@@ -42,7 +42,7 @@ test "a second sign changes nothing, for that line or the next" {
   tab.press("5")
   expect tab.texts(css(".lit .lamp")) == ["Gasp"] and cover(tab).starts_with("That’s nine pints")
   wait_for_pause(tab)
-  expect words(tab) == shed and tab.count(css(".sign.lit, .sign.armed")) == 0
+  expect words(tab) == shed and tab.count(css(".sign.lit, .sign.standing-by")) == 0
 }
 
 test "the signs are out of use from the crowd's reaction until the next line" {
@@ -55,7 +55,7 @@ test "the signs are out of use from the crowd's reaction until the next line" {
   wait(each(1s, 3s, 1m))
   expect tab.attribute("Boo", "aria-disabled") == "true"
   tab.press("5")
-  expect tab.texts(css(".lit .lamp, .armed .lamp")) == ["Gasp"]
+  expect tab.texts(css(".lit .lamp, .standing-by .lamp")) == ["Gasp"]
   skip_to(tab, shed)
   wait_for_pause(tab)
   expect tab.texts(css(".open .kind")) == ["a clue"]
@@ -75,7 +75,7 @@ test "a sign that's pressed during a line waits, and can be changed or taken bac
   tab = on_air()
   tab.click("Boo")
   tab.click("Sigh")
-  expect tab.texts(css(".armed .lamp")) == ["Sigh"] and tab.count(css(".sign.lit")) == 0
+  expect tab.texts(css(".standing-by .lamp")) == ["Sigh"] and tab.count(css(".sign.lit")) == 0
   expect tab.is_visible("Sigh will light after this line. Press it again to take it back.")
   wait(2s)
   expect tab.texts(css(".lit .lamp")) == ["Sigh"]
@@ -84,7 +84,7 @@ test "a sign that's pressed during a line waits, and can be changed or taken bac
   tab.click("Boo")
   tab.click("Boo")
   wait_for_pause(tab)
-  expect words(tab) == shed and tab.count(css(".sign.lit, .sign.armed")) == 0
+  expect words(tab) == shed and tab.count(css(".sign.lit, .sign.standing-by")) == 0
 }
 
 test "a sign's key can be held down, and doesn't take its own sign back" {

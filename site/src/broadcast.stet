@@ -21,8 +21,15 @@ pub type Phase = titles | scene_card | line | pause | reaction | cover | settlin
 // A link to a finished show opens at that show's credits.
 fn linked_show() -> Show? { recording.replay(try router.query("signs")) }
 
-pub var performance = linked_show() else Show(saturday.cues)
-pub var phase: Phase = if @performance.is_over { :credits } else { :titles }
+// This is how the page opens, when it's loaded and after Back or Forward.
+fn opening_show() -> Show { linked_show() else Show(saturday.cues) }
+
+fn opening_phase(show: Show) -> Phase {
+  if show.is_over { :credits } else { :titles }
+}
+
+pub var performance = opening_show()
+pub var phase = opening_phase(@performance)
 
 // A show that was left before its credits waits at the titles, since sound needs a click.
 pub live unfinished: Show? = recording.resume(router.query("so-far") else "")
@@ -32,10 +39,11 @@ pub live is_link_damaged = (router.query("signs") else router.query("so-far")) i
   and @unfinished is none
 
 // During a rerun, this is the finished show whose signs are being followed.
-pub var original: Show? = none
+var original: Show? = none
+pub live is_rerun = @original is not none
 
-// A sign that's pressed during a line waits for the actor to finish.
-pub var armed: Sign? = none
+// A sign that the viewer presses during a line stands by until the actor has finished.
+pub var standing_by: Sign? = none
 pub var is_holding = false
 
 // Before the show, a sign can be tried out on the crowd.
@@ -55,6 +63,9 @@ tested claim if @phase != :credits {
   (@phase is :reaction | :cover | :settling) == (@performance.last_line().sign() is not none)
 }
 
+// A sign only stands by during a line of the viewer's own show.
+tested claim if @standing_by is not none { @phase == :line and not @is_rerun }
+
 // The address always has the signs of the show so far, or of the one that's being rerun.
 tested claim if @phase != :titles {
   router.url.contains("={recording.record(@original else @performance)}")
@@ -62,17 +73,32 @@ tested claim if @phase != :titles {
 
 pub live line = @performance.last_line()
 pub live origin = threads.origin(@performance, @performance.lines.size - 1)
+
+// A show or a rerun is on air from its first scene's card until its credits.
 pub live is_on_air = @phase is not (:titles | :credits)
+
+// While a scene's card is up, `line` is that scene's first, and nobody has heard it yet.
 pub live is_line_on_air = @is_on_air and @phase != :scene_card
-pub live lit: Sign? = if @is_on_air { @line.sign() } else { @warming_up }
-pub live reaction: Sign? = if @phase is :titles | :reaction { @lit } else { none }
-pub live takes_sign = @original is none and @phase is :line | :pause
+
+// The viewer only works the signs in a show of their own, since a rerun lights its original's.
+live is_own_show_on_air = @is_on_air and not @is_rerun
+
+// They can press one during a line or in the pause after it, until that line has a sign.
+pub live takes_sign = @is_own_show_on_air and @phase is :line | :pause
 pub live is_waiting_for_sign = @takes_sign and @phase == :pause
 
-live is_own_show_on_air = @is_on_air and @original is none
-
 pub live can_take_back =
-  @is_own_show_on_air and (@armed is not none or @performance.line_to_take_back() is not none)
+  @is_own_show_on_air and (@standing_by is not none or @performance.line_to_take_back() is not none)
+
+// The sign that will light when the actor finishes. In a rerun, it's the one that the line had.
+pub live coming_sign: Sign? = if @phase == :line and @original is some(original) {
+  original.lines[@performance.lines.size - 1].sign()
+} else {
+  @standing_by
+}
+
+pub live lit: Sign? = if @is_on_air { @line.sign() } else { @warming_up }
+pub live reaction: Sign? = if @phase is :titles | :reaction { @lit } else { none }
 
 // Each show has its own place in the tab's history, so Back returns to the one before.
 pub fn start() {
@@ -84,7 +110,7 @@ pub fn start() {
 
 pub fn carry_on() {
   go_on_air(@unfinished else return)
-  if @line.sign() is none { begin_line() } else { @phase = :cover }
+  @phase = if @line.sign() is none { :line } else { :cover }
 }
 
 pub fn start_rerun() {
@@ -103,7 +129,7 @@ fn go_on_air(take show: Show) {
   mixer.wake()
   mixer.hush()
   @performance = show
-  @armed = none
+  @standing_by = none
   @is_holding = false
 
   // On a phone, the button that was pressed may be well down the page.
@@ -116,7 +142,7 @@ pub fn press(sign: Sign) {
   if @phase == :pause {
     light(sign)
   } else {
-    @armed = if @armed == sign { none } else { sign }
+    @standing_by = if @standing_by == sign { none } else { sign }
   }
 }
 
@@ -133,13 +159,15 @@ action warm_up(sign: Sign) {
 // Cancels a sign that's standing by, or else takes back the latest that was lit.
 pub fn take_back() {
   if not @is_own_show_on_air { return }
-  if @armed.take() is some(sign) { return announce_taken_back(sign, @line) }
+  if @standing_by.take() is some(sign) { return announce_taken_back(sign, @line) }
 
-  at = @performance.line_to_take_back() else return announce_too_late()
-  taken = copy @performance.lines[at]
-  if not @performance.take_back() { return }
+  at = @performance.line_with_latest_sign() else return
+  latest = copy @performance.lines[at]
+  sign = latest.sign() else panic("that line has a sign")
+  if not @can_take_back { return announce_too_late(sign, latest) }
+  _ = @performance.take_back()
   keep_address()
-  announce_taken_back(taken.sign() else panic("only a lit line is taken back"), taken)
+  announce_taken_back(sign, latest)
 
   // If the play has moved on, whoever is speaking carries on.
   if at < @performance.lines.size - 1 { return }
@@ -152,31 +180,28 @@ fn announce_taken_back(sign: Sign, line: Line) {
   announce("{sign.label} was taken back from {line.speech.speaker.called}’s line.")
 }
 
-fn announce_too_late() {
-  given = @performance.lines.filter_map(line => (try line.sign(), line.speech.speaker))
-  (sign, speaker) = given.last() else return
-  announce(
-    "Too late to take back {sign.label} from {speaker.called}’s line. The actors have built on it."
-  )
+fn announce_too_late(sign: Sign, line: Line) {
+  name = line.speech.speaker.called
+  announce("Too late to take back {sign.label} from {name}’s line. The actors have built on it.")
 }
 
 fn announce(notice: Str) { toasts.show(notice, duration: 3s) }
 
 pub fn toggle_hold() { @is_holding = not @is_holding }
 
-// Skips whatever is playing, but never a sign that's waiting or the actor's cover for it.
+// Skips whatever is playing, but never a sign that's coming or the actor's cover for it.
 pub fn skip() {
   mixer.hush()
   match @phase {
     :titles | :credits => return
-    :line if @armed is none => next_line()
+    :line if @coming_sign is none => next_line()
     :cover => next_line()
     else => move_on()
   }
 }
 
 fn light(sign: Sign) {
-  @armed = none
+  @standing_by = none
   if not @performance.light(sign) { return }
   keep_address()
   @phase = :reaction
@@ -186,8 +211,8 @@ fn light(sign: Sign) {
 fn move_on() {
   match @phase {
     :titles | :credits => return
-    :scene_card => begin_line()
-    :line => if @armed is some(sign) { light(sign) } else { begin_pause() }
+    :scene_card => @phase = :line
+    :line => if @coming_sign is some(sign) { light(sign) } else { begin_pause() }
     :reaction => @phase = :cover
     :cover => @phase = :settling
     :pause | :settling => next_line()
@@ -203,23 +228,13 @@ fn next_line() {
   } else if @line.scene != scene {
     begin_scene()
   } else {
-    begin_line()
+    @phase = :line
   }
 }
 
 fn begin_scene() {
   @phase = :scene_card
   mixer.play(:music(:opening(@line.scene)))
-}
-
-fn begin_line() {
-  @armed = if @original is some(original) {
-    original.lines[@performance.lines.size - 1].sign()
-  } else {
-    none
-  }
-
-  @phase = :line
 }
 
 fn begin_pause() {
@@ -240,7 +255,7 @@ fn address() -> Href {
 
 // The address is the only copy of a show that outlasts the page. A rerun leaves it alone.
 fn keep_address() {
-  if @original is none { router.replace(address()) }
+  if not @is_rerun { router.replace(address()) }
 }
 
 task follow_history {
@@ -249,8 +264,9 @@ task follow_history {
   if router.arrival != :back_forward { return }
   mixer.hush()
   @original = none
-  @performance = linked_show() else Show(saturday.cues)
-  @phase = if @performance.is_over { :credits } else { :titles }
+  @standing_by = none
+  @performance = opening_show()
+  @phase = opening_phase(@performance)
 }
 
 // A hold lets an actor or the crowd finish, and stops the show at the next silence.

@@ -50,7 +50,7 @@ test "a rerun lights the same signs by itself, and ignores the viewer's" {
   tab.click("Watch the rerun")
   wait(3s)
   tab.press("5")
-  expect tab.is_visible("Rerun") and tab.count(css(".sign.armed")) == 0
+  expect tab.is_visible("Rerun") and tab.count(css(".sign.standing-by")) == 0
   expect becomes_true(10s, () => cover(tab).starts_with("That’s nine pints"))
   perform(tab, "111111")
   expect tab.texts(css(".paper p")) == transcript and tab.address() == milk_link

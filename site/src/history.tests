@@ -53,12 +53,20 @@ test "a sign that's standing by isn't in the address, so a reload forgets it" {
   tab = open_tab("/?so-far=2go")
   tab.click("Carry on")
   tab.press("5")
-  expect tab.texts(css(".armed .lamp")) == ["Boo"] and tab.address() == "/?so-far=2go"
+  expect tab.texts(css(".standing-by .lamp")) == ["Boo"] and tab.address() == "/?so-far=2go"
   tab.reload()
   tab.click("Carry on")
   expect words(tab) == "I shall be in the shed for most of the morning."
   expect tab.count(css(".actor-walter.talking")) == 1
-  expect tab.count(css(".sign.lit, .sign.armed")) == 0
+  expect tab.count(css(".sign.lit, .sign.standing-by")) == 0
+}
+
+test "Back forgets a sign that's standing by" {
+  tab = on_air()
+  tab.press("5")
+  expect tab.texts(css(".standing-by .lamp")) == ["Boo"]
+  tab.back()
+  expect tab.is_visible("Go on air") and tab.count(css(".standing-by")) == 0
 }
 
 test "a tracking parameter doesn't damage a link, and is dropped once the show goes on" {

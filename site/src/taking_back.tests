@@ -146,7 +146,7 @@ test "a sign that's standing by is cancelled, and no other" {
   go_to_line(tab, 2)
   tab.click("Sigh")
   tab.click("Take back")
-  expect tab.count(css(".sign.armed")) == 0 and tab.count(css(".actor-walter.talking")) == 1
+  expect tab.count(css(".sign.standing-by")) == 0 and tab.count(css(".actor-walter.talking")) == 1
   expect notices(tab) == ["Sigh was taken back from Walter’s line"]
   wait_for_pause(tab)
   expect words(tab) == shed and tab.count(css(".sign.lit")) == 0
@@ -198,7 +198,7 @@ test "a sign stays once its thread's first line has begun, but one that's standi
   expect_too_late(tab, "Gasp", "Edith")
   tab.click("Boo")
   tab.click("Take back")
-  expect tab.count(css(".sign.armed")) == 0 and cards(tab) == ["The vanishing milk"]
+  expect tab.count(css(".sign.standing-by")) == 0 and cards(tab) == ["The vanishing milk"]
   expect notices(tab) == ["Boo was taken back from June’s line"]
   expect_too_late(tab, "Gasp", "Edith")
 }

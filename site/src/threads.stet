@@ -82,10 +82,16 @@ pub fn lines_to_spare(show: Show) -> Int {
 }
 
 // What an open thread is waiting for. It's only `up_next` if its line is the next to be heard.
-pub type Status = up_next | behind_scene_card | behind_older_thread | blocked(Obstacle) | out_of_time
+pub type Status =
+  | up_next
+  | behind_scene_card
+  | behind_older_thread
+  | blocked(Obstacle)
+  | out_of_time
 
 // Each open thread with its status, oldest first. `coming_sign` is one that will light when the
-// last line ends. While a scene's card is up, that line is the scene's first, and is yet to be heard.
+// last line ends. While a scene's card is up, that line is the scene's first, and is yet to be
+// heard.
 pub fn statuses(show: Show, coming_sign: Sign?, is_scene_card_up: Bool) -> List<(Thread, Status)> {
   claim result.map(((thread, _)) => thread) == unresolved(show)
 

@@ -1,6 +1,10 @@
 // Taking the latest sign back.
 part of show
 
+pub fn Show.line_with_latest_sign(self) -> Int? {
+  @lines.find_last_where(line => line.sign() is not none)
+}
+
 // The line with the latest sign, if that can still be taken back.
 pub fn Show.line_to_take_back(self) -> Int? {
   // It's never any sign but the latest.
@@ -32,7 +36,7 @@ pub fn Show.line_to_take_back(self) -> Int? {
   }
 
   if @is_over { return none }
-  lit = try @lines.find_last_where(line => line.sign() is not none)
+  lit = try @line_with_latest_sign()
   for at in lit + 1..@lines.size {
     if @depends_on(at, lit) { return none }
   }

@@ -49,7 +49,7 @@ view Instructions() {
 
 view Threads() {
   live is_scene_card_up = broadcast.phase == :scene_card
-  live open = threads.statuses(broadcast.performance, broadcast.armed, @is_scene_card_up)
+  live open = threads.statuses(broadcast.performance, broadcast.coming_sign, @is_scene_card_up)
   live paid = threads.paid_off(broadcast.performance)
 
   <Budget/>

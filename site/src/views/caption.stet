@@ -83,7 +83,7 @@ view Spoken(line: Line) {
 // There's always room for this, so that the words don't jump when it has something to say.
 view Prompt() {
   <p class="prompt">
-    if broadcast.takes_sign and broadcast.armed is some(sign) {
+    if broadcast.standing_by is some(sign) {
       "{sign.label} will light after this line. Press it again to take it back."
     } else if broadcast.is_waiting_for_sign and broadcast.is_holding {
       "Holding. Light a sign, or press Next."

@@ -14,7 +14,7 @@ pub view Desk() {
       <p class="on-air" class.held={broadcast.is_holding}>
         if broadcast.is_holding {
           "Holding"
-        } else if broadcast.original is not none {
+        } else if broadcast.is_rerun {
           "Rerun"
         } else {
           "On air"
@@ -53,7 +53,7 @@ view PaceControls() {
     <Icon name={icons.undo_2}/>
     "Take back"
   </button>
-  if broadcast.original is not none {
+  if broadcast.is_rerun {
     <button class="ghost small" on.click={broadcast.leave_rerun()}>"Leave the rerun"</button>
   }
 }

@@ -53,7 +53,7 @@
 .sign[aria-disabled="true"] { cursor: default }
 .sign[aria-disabled="true"] .lamp { --glow: 38% }
 .ready .lamp, .sign[aria-disabled="false"]:hover .lamp { --glow: 100%; border-color: #8a7858 }
-.armed .lamp { --glow: 100%; border-color: var(--tint); border-style: dashed }
+.standing-by .lamp { --glow: 100%; border-color: var(--tint); border-style: dashed }
 
 .lit .lamp {
   color: #1c120a;
@@ -63,7 +63,7 @@
 }
 
 .legend { font: italic 0.9rem/1.35 var(--serif); color: var(--dim); white-space: nowrap }
-.lit .legend, .armed .legend { color: var(--tint) }
+.lit .legend, .standing-by .legend { color: var(--tint) }
 .price { font-weight: 400; color: var(--cream) }
 .price.free { font-weight: 700; color: #9be39b }
 kbd { margin-right: 0.4rem; font: normal 0.7rem var(--font-sans) }

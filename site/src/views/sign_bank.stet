@@ -22,18 +22,18 @@ table price_for(effect: Effect) -> Text? {
 // A sign that's out of use isn't `disabled`, since that would take the keyboard's focus from it.
 view SignButton(sign: Sign) {
   live is_lit = broadcast.lit == sign
-  live is_armed = broadcast.takes_sign and broadcast.armed == sign
+  live is_standing_by = broadcast.standing_by == sign
   live effect = broadcast.performance.effect(sign)
   live price: Text? = if broadcast.is_line_on_air { price_for(@effect) } else { none }
 
   <button
     class="plain sign tint-{sign.name}"
     class.lit={@is_lit}
-    class.armed={@is_armed}
+    class.standing-by={@is_standing_by}
     class.ready={broadcast.is_waiting_for_sign}
     aria-label={sign.label}
     aria-description={@price}
-    aria-pressed={@is_lit or @is_armed}
+    aria-pressed={@is_lit or @is_standing_by}
     aria-disabled={broadcast.is_on_air and not broadcast.takes_sign}
     aria-keyshortcuts="{Int(sign) + 1}"
     on.click={broadcast.press(sign)}
@@ -41,7 +41,7 @@ view SignButton(sign: Sign) {
     <span class="lamp">{sign.label}</span>
     <span class="legend">
       <kbd>"{Int(sign) + 1}"</kbd>
-      if @is_armed {
+      if @is_standing_by {
         "standing by"
       } else if @price is some(price) {
         <b class="price" class.free={@effect == :plays_up}>{price}</b>
