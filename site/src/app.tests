@@ -1,11 +1,11 @@
 import test_tabs { BoundingBox, BrowserTab, becomes_true, css, open_blank_tab, open_tab, wait }
-import ./studio { Silence, cover, light, on_air, prices, skip_to, wait_for_pause, words }
+import ./studio {
+  Silence, cards, cover, light, milk, milk_link, old_milk_link, on_air, only_gasp_free, prices,
+  shed, skip_to, wait_for_pause, words,
+}
 import ./timing
 
 with test_tabs, Loudspeaker = Silence {}
-
-const milk = "We’re out of milk again."
-const shed = "I shall be in the shed for most of the morning."
 
 test "nothing happens until the show goes on air, and then it runs by itself" {
   tab = open_tab("/")
@@ -68,7 +68,7 @@ test "there are 2.8 seconds to light a sign, and one that's too late goes to the
   wait(timing.length(milk) + delay)
   tab.press("2")
   wait(10s)
-  expect tab.texts(css(".open .title")) == [title]
+  expect cards(tab) == [title]
 }
 
 test "a sign that's pressed during a line waits, and can be changed or taken back" {
@@ -146,7 +146,7 @@ test "every screen fits a phone, and the signs are in view with the stage" {
   light(tab, "Applaud")
   signs = tab.bounding_box(css(".bank"))
   expect not tab.overflows_horizontally(css("html")) and signs.y + signs.height < 740.0
-  tab.visit("/?signs=goooooooooooooooooooooooo")
+  tab.visit(old_milk_link)
   expect tab.is_visible("The End") and not tab.overflows_horizontally(css("html"))
   tab.scroll_by(css(".review"), 0.0, 300.0)
   tab.click("Watch the rerun")
@@ -181,7 +181,7 @@ fn is_in_view(tab: BrowserTab, selector: Str, width: Int, height: Int) -> Bool {
 
 test "a rerun fits the smallest touch screens" {
   height = each(560, 568)
-  tab = open_device("/?signs=2goooooooooooooooooooooooo", has_touch: true)
+  tab = open_device(milk_link, has_touch: true)
   tab.resize(320, height)
   tab.click("Watch the rerun")
   expect becomes_true(5s, () => words(tab) == milk) and tab.count(css("#desk button")) == 6
@@ -195,7 +195,7 @@ test "the prices are in view on a touch screen, and a notice covers no control, 
   tab.resize(width, height)
   tab.tap("Carry on")
   wait_for_pause(tab)
-  expect prices(tab) == ["costs a line", "free", "costs a line", "costs a line", "costs a line"]
+  expect prices(tab) == only_gasp_free
   expect is_in_view(tab, ".legend", width, height)
   tab.tap("Laugh")
   tab.tap("Take back")
@@ -290,7 +290,7 @@ test "so are a line and a cover that both wrap, beside the board" {
 test "so are they in a rerun, which has the most controls" {
   set_time_limit(120s)
   has_touch = each(true, false)
-  tab = open_device("/?signs=2goooooooooooooooooooooooo", has_touch: has_touch)
+  tab = open_device(milk_link, has_touch: has_touch)
   tab.click("Watch the rerun")
   tab.click("Next")
   tab.press("h")
@@ -331,16 +331,15 @@ test "the newest notice is over the stage, where it hides no control, words or s
 
 test "no run of clicks and keys breaks the page" {
   set_time_limit(120s)
-  open_tab(each("/", "/?signs=goooooooooooooooooooooooo")).run_random_steps(60)
+  open_tab(each("/", old_milk_link)).run_random_steps(60)
 }
 
 test "at the credits, the only key that does anything is M" {
-  link = "/?signs=2goooooooooooooooooooooooo"
-  tab = open_tab(link)
+  tab = open_tab(milk_link)
   screen = tab.screen()
   for key in ["1", "h", "n", "t"] {
     tab.press(key)
-    expect tab.screen() == screen and tab.address() == link
+    expect tab.screen() == screen and tab.address() == milk_link
   }
 
   expect tab.attribute("Mute", "aria-pressed") == "false"

@@ -4,12 +4,11 @@ import ./recording
 import ./rehearsal { drawn_signs, performed }
 import ./show { Rules }
 import ./sound/loudspeaker { Loudspeaker }
-import ./studio { Silence, cover, on_air, perform, words }
+import ./studio {
+  Silence, cards, cover, milk, milk_link, old_milk_link, on_air, perform, shed, words,
+}
 
 with test_tabs, Loudspeaker = Silence {}
-
-// A gasp at the milk, and then 24 lines with no sign.
-const milk_link = "/?signs=goooooooooooooooooooooooo"
 
 test "a copied link shows a friend the same transcript, and so does a reload" {
   tab = on_air()
@@ -25,14 +24,14 @@ test "a copied link shows a friend the same transcript, and so does a reload" {
 }
 
 test "a reload before the credits offers the new show, and not the link that was followed" {
-  tab = open_tab(milk_link)
+  tab = open_tab(old_milk_link)
   tab.click("Put on a new show")
   tab.click("Next")
   studio.light(tab, "Boo")
   tab.reload()
   expect tab.has_text(css(".caption"), "The actors are waiting in scene 1.")
   tab.click("Carry on")
-  expect tab.texts(css(".open .title")) == ["Edith’s milk racket"]
+  expect cards(tab) == ["Edith’s milk racket"]
   expect tab.address() == "/?so-far=2b"
 }
 
@@ -41,11 +40,11 @@ test "a damaged link says so, and a new show can still go on" {
   expect tab.has_text(css(".caption"), "That link to a show is damaged")
   tab.click("Go on air")
   tab.click("Next")
-  expect words(tab) == "We’re out of milk again." and not tab.address().contains("signs")
+  expect words(tab) == milk and not tab.address().contains("signs")
 }
 
 test "a rerun lights the same signs by itself, and ignores the viewer's" {
-  tab = open_tab(milk_link)
+  tab = open_tab(old_milk_link)
   transcript = tab.texts(css(".paper p"))
   tab.click("Watch the rerun")
   wait(3s)
@@ -53,7 +52,7 @@ test "a rerun lights the same signs by itself, and ignores the viewer's" {
   expect tab.is_visible("Rerun") and tab.count(css(".sign.standing-by")) == 0
   expect becomes_true(10s, () => cover(tab).starts_with("That’s nine pints"))
   perform(tab, "111111")
-  expect tab.texts(css(".paper p")) == transcript and tab.address() == milk_link
+  expect tab.texts(css(".paper p")) == transcript and tab.address() == old_milk_link
 }
 
 test "a rerun that's left alone lights every sign, on ad-libs and callbacks too" {
@@ -93,23 +92,22 @@ test "a rerun is the show that was shared, whatever its viewer does" {
 }
 
 test "a rerun holds when its tab is hidden, once the actor's cover is over" {
-  link = "/?signs=2goooooooooooooooooooooooo"
-  tab = open_tab(link)
+  tab = open_tab(milk_link)
   tab.click("Watch the rerun")
   tab.click("Next")
   tab.hide()
   wait(5m)
   tab.show()
   expect tab.texts(css(".on-air")) == ["Holding"] and tab.texts(css(".lit .lamp")) == ["Gasp"]
-  expect words(tab) == "We’re out of milk again." and cover(tab).starts_with("That’s nine pints")
+  expect words(tab) == milk and cover(tab).starts_with("That’s nine pints")
   tab.press("h")
   expect tab.texts(css(".on-air")) == ["Rerun"]
   wait(2s)
-  expect words(tab) == "I shall be in the shed for most of the morning." and tab.address() == link
+  expect words(tab) == shed and tab.address() == milk_link
 }
 
 test "leaving a rerun goes back to its credits, and the next show is the viewer's own" {
-  tab = open_tab(milk_link)
+  tab = open_tab(old_milk_link)
   tab.click("Watch the rerun")
   tab.click("Next")
   tab.click("Leave the rerun")

@@ -2,15 +2,13 @@
 import test_tabs { BrowserTab, css, open_tab, wait }
 import ./sound/loudspeaker { Loudspeaker }
 import ./studio {
-  Silence, cards, cover, finish, go_to_line, legends, light, light_at, on_air, owed, prices,
-  wait_for_pause, words,
+  Silence, all_free, cards, cover, finish, go_to_line, legends, light, light_at, on_air,
+  only_gasp_free, owed, prices, wait_for_pause, words,
 }
 
 with test_tabs, Loudspeaker = Silence {}
 
 fn origin(tab: BrowserTab) -> Text { tab.texts(css(".origin")).join("") }
-
-const all_free = List<Text>.filled(5, "free")
 
 test "a laugh at a payoff is free, and gets the topper that was written for it" {
   tab = on_air()
@@ -36,7 +34,7 @@ test "the sign that opened a thread is free on its turn, and gives nothing away"
   light(tab, "Gasp")
   go_to_line(tab, 4)
   expect owed(tab) == "1"
-  expect prices(tab) == ["costs a line", "free", "costs a line", "costs a line", "costs a line"]
+  expect prices(tab) == only_gasp_free
   expect tab.attribute("Boo", "aria-description") == "costs a line"
   light(tab, "Gasp")
   expect cover(tab).contains("the milk bottles") and not cover(tab).contains("calf")
@@ -137,7 +135,6 @@ test "an old link carries on under the old rules, and a show that's started from
 }
 
 test "the signs keep their prices until the line is over, after Carry on and in a rerun too" {
-  priced: List<Text> = ["costs a line", "free", "costs a line", "costs a line", "costs a line"]
   tab = open_tab("/?so-far=2gooo")
   tab.click("Carry on")
   tab.click("Hold")
@@ -147,18 +144,18 @@ test "the signs keep their prices until the line is over, after Carry on and in 
   // The crowd is laughing, then June is covering, and then the show is held.
   for delay in [1s, 2s, 1m] {
     wait(delay)
-    expect tab.texts(css(".lit .lamp")) == ["Laugh"] and legends(tab) == priced
+    expect tab.texts(css(".lit .lamp")) == ["Laugh"] and legends(tab) == only_gasp_free
   }
 
   tab.reload()
   tab.click("Carry on")
-  expect legends(tab) == priced
+  expect legends(tab) == only_gasp_free
 
   _ = finish(tab)
   tab.click("Watch the rerun")
   while not words(tab).starts_with("I’ve found the milk bottles") { tab.click("Next") }
   while words(tab).starts_with("I’ve found the milk bottles") {
-    expect legends(tab) == priced
+    expect legends(tab) == only_gasp_free
     wait(1s)
   }
 }

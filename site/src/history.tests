@@ -2,10 +2,11 @@
 import random
 import test_tabs { BrowserTab, css, open_tab }
 import ./play/saturday
+import ./rehearsal { titles }
 import ./show { Show }
 import ./signs { Sign }
 import ./sound/loudspeaker { Loudspeaker }
-import ./studio { Silence, cover, light, on_air, perform, skip_to, words }
+import ./studio { Silence, cards, cover, light, on_air, perform, shed, skip_to, words }
 import ./threads
 
 with test_tabs, Loudspeaker = Silence {}
@@ -29,7 +30,7 @@ test "a show that's reloaded before its credits can be carried on" {
   tab.reload()
   tab.click("Carry on")
   expect cover(tab).ends_with("That’s how good a joke it is.")
-  expect tab.texts(css(".open .title")) == ["The joke proposal"]
+  expect cards(tab) == ["The joke proposal"]
   expect tab.texts(css(".paid li")) == ["The vanishing milk"]
 }
 
@@ -56,7 +57,7 @@ test "a sign that's standing by isn't in the address, so a reload forgets it" {
   expect tab.texts(css(".standing-by .lamp")) == ["Boo"] and tab.address() == "/?so-far=2go"
   tab.reload()
   tab.click("Carry on")
-  expect words(tab) == "I shall be in the shed for most of the morning."
+  expect words(tab) == shed
   expect tab.count(css(".actor-walter.talking")) == 1
   expect tab.count(css(".sign.lit, .sign.standing-by")) == 0
 }
@@ -137,7 +138,7 @@ fn Visit.check(self) {
     expect words(@tab) == show.last_line().speech.words
     expect cover(@tab) == (show.last_line().cover() else "")
     expect @tab.texts(css(".open .title, .paid .name"))
-      == (threads.unresolved(show) + threads.paid_off(show)).map(it => it.meaning.twist.title)
+      == titles(threads.unresolved(show) + threads.paid_off(show))
   }
 }
 

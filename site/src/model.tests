@@ -6,7 +6,7 @@ import ./cast { Role }
 import ./patterns
 import ./play/saturday
 import ./recording
-import ./rehearsal { drawn_signs, performed }
+import ./rehearsal { drawn_signs, performed, titles }
 import ./script { Cue, Speech, Twist }
 import ./show { LaterSign, Line, Meaning, Rules, Show }
 import ./signs { BySign, Sign }
@@ -143,8 +143,7 @@ test "the actors say what the model says, and leave the same loose ends" (
   signs = drawn_signs(seed, eagerness)
   (real, model) = (performed(signs, rules), modeled(signs, rules))
   expect real.lines == model.said
-  expect threads.unresolved(real).map(thread => thread.meaning.twist.title)
-    == model.debts.map(debt => debt.title)
+  expect titles(threads.unresolved(real)) == model.debts.map(debt => debt.title)
   expect threads.lines_owed(real) == model.debts.sum(debt => debt.owed.size)
 }
 

@@ -4,21 +4,19 @@
 import test_tabs { BrowserTab, css, open_tab }
 import ./play/saturday
 import ./recording
-import ./rehearsal { drawn_signs, performed }
+import ./rehearsal { drawn_signs, performed, titles }
 import ./show { Line, Rules, Show }
 import ./signs { Sign }
 import ./sound/clips { Clip }
 import ./sound/loudspeaker { Loudspeaker }
-import ./studio { Silence, cover, legends, old_show_on_air, on_air, words }
-import ./threads { Thread }
+import ./studio { Silence, cards, cover, legends, old_show_on_air, on_air, words }
+import ./threads
 
 with test_tabs, Loudspeaker = Silence {}
 
 fn last_heard() -> Clip? {
   Loudspeaker.play.calls.map(call => call.args.clip).last_where(clip => clip is :speech(..))
 }
-
-fn titles(listed: [Thread]) -> List<Text> { listed.map(thread => thread.meaning.twist.title) }
 
 fn check_line(tab: BrowserTab, show: Show) {
   line = show.last_line()
@@ -59,7 +57,7 @@ fn check_cover(tab: BrowserTab, line: Line) {
 
 fn check_board(tab: BrowserTab, show: Show) {
   open = threads.unresolved(show)
-  expect tab.texts(css(".open .title")) == titles(open)
+  expect cards(tab) == titles(open)
   expect tab.texts(css(".open .next .title"))
     == titles(open.filter(thread => show.next_thread() == thread.line))
   expect tab.texts(css(".paid .name")) == titles(threads.paid_off(show))

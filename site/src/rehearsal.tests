@@ -3,6 +3,7 @@ import random
 import ./play/saturday
 import ./show { Rules, Show }
 import ./signs { Sign }
+import ./threads { Thread }
 
 // Each line of the longest show gets a sign with a chance of `eagerness` in 255.
 pub fn drawn_signs(seed: u32, eagerness: u8) -> List<Sign?> {
@@ -23,3 +24,5 @@ pub fn performed(signs: [Sign?], rules: Rules = :building) -> Show {
 
   performance
 }
+
+pub fn titles(listed: [Thread]) -> List<Text> { listed.map(thread => thread.meaning.twist.title) }

@@ -1,8 +1,24 @@
-// Steps that the page tests share.
+// Steps and values that the page tests share.
 import test_tabs { BrowserTab, becomes_true, css, open_tab }
 import ./cast { Role }
 import ./sound/clips { Clip }
 import ./sound/loudspeaker { Loudspeaker }
+
+// The first two lines of the play.
+pub const milk = "We’re out of milk again."
+pub const shed = "I shall be in the shed for most of the morning."
+
+// A finished show with a gasp at the milk and then 24 lines with no sign, under each set of rules.
+const milk_signs = "g" + "o".repeat(24)
+pub const milk_link = "/?signs=2{milk_signs}"
+pub const old_milk_link = "/?signs={milk_signs}"
+
+// The five prices on the turn of a thread that a gasp opened, and on a line where none costs.
+pub const only_gasp_free: List<Text> = [
+  "costs a line", "free", "costs a line", "costs a line", "costs a line",
+]
+
+pub const all_free = List<Text>.filled(5, "free")
 
 // With this in place of Web Audio, a test needs no real browser, and can see what was played.
 pub data Silence { never_stops_reading: Bool = false }
@@ -32,11 +48,23 @@ pub fn old_show_on_air() -> BrowserTab {
   tab
 }
 
+// The same as `on_air`, with Read aloud on.
+pub fn start_reading() -> BrowserTab {
+  tab = open_tab("/")
+  tab.click("Read aloud")
+  tab.click("Go on air")
+  tab.click("Next")
+  tab
+}
+
 pub fn words(tab: BrowserTab) -> Text { tab.texts(css(".words")).join("") }
 
 pub fn cover(tab: BrowserTab) -> Text { tab.texts(css(".caption .cover")).join("") }
 
-pub fn owed(tab: BrowserTab) -> Text { tab.texts(css(".budget dd"))[0] }
+// The lines owed, and then the lines to spare.
+pub fn budget(tab: BrowserTab) -> List<Text> { tab.texts(css(".budget dd")) }
+
+pub fn owed(tab: BrowserTab) -> Text { budget(tab)[0] }
 
 pub fn prices(tab: BrowserTab) -> List<Text> { tab.texts(css(".sign .price")) }
 
@@ -45,6 +73,7 @@ pub fn legends(tab: BrowserTab) -> List<Text> {
   tab.texts(css(".sign .legend")).map(text => Text(text[1..].trim()))
 }
 
+// The titles of the open threads on the board.
 pub fn cards(tab: BrowserTab) -> List<Text> { tab.texts(css(".open .title")) }
 
 pub fn wait_for_pause(tab: BrowserTab) {

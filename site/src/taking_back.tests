@@ -7,15 +7,13 @@ import ./show { Rules, Show }
 import ./signs { Sign }
 import ./sound/loudspeaker { Loudspeaker }
 import ./studio {
-  Silence, cards, cover, finish, go_to_line, light, light_at, old_show_on_air, on_air, owed, prices,
-  wait_for_pause, words,
+  Silence, cards, cover, finish, go_to_line, light, light_at, milk, milk_link, old_show_on_air,
+  on_air, only_gasp_free, owed, prices, shed, wait_for_pause, words,
 }
 import ./timing
 
 with test_tabs, Loudspeaker = Silence {}
 
-const milk = "We’re out of milk again."
-const shed = "I shall be in the shed for most of the morning."
 const clock = "That clock is five minutes slow."
 
 fn notices(tab: BrowserTab) -> List<Text> {
@@ -122,7 +120,7 @@ test "a complication is taken back during the laughter, and its reply never come
   tab.click("Take back")
   expect tab.count(css(".audience.doing-laugh, .later")) == 0
   expect cards(tab) == ["The vanishing milk"] and owed(tab) == "1"
-  expect prices(tab) == ["costs a line", "free", "costs a line", "costs a line", "costs a line"]
+  expect prices(tab) == only_gasp_free
   wait(3s)
   expect words(tab) == clock and tab.address() == "/?so-far=2goooo"
 }
@@ -180,7 +178,7 @@ test "there's nothing to take back until a sign is pressed, even after warming u
 }
 
 test "there's nothing to take back in a rerun, before or after its sign lights" {
-  tab = open_tab("/?signs=2goooooooooooooooooooooooo")
+  tab = open_tab(milk_link)
   tab.click("Watch the rerun")
   tab.click("Next")
   expect_nothing_to_take_back(tab)
@@ -241,7 +239,7 @@ test "there's no notice with no sign lit, or in a rerun whose sign has been buil
   tab = open_tab("/?so-far=2oo")
   tab.click("Carry on")
   expect_nothing_to_take_back(tab)
-  tab.visit("/?signs=2goooooooooooooooooooooooo")
+  tab.visit(milk_link)
   tab.click("Watch the rerun")
   while not words(tab).starts_with("I’ve found the milk bottles") { tab.click("Next") }
   expect_nothing_to_take_back(tab)

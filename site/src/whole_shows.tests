@@ -2,12 +2,10 @@
 import ./patterns
 import ./play/saturday
 import ./recording
-import ./rehearsal { drawn_signs, performed }
+import ./rehearsal { drawn_signs, performed, titles }
 import ./show { Line, Show }
 import ./signs { Sign }
-import ./threads { Thread }
-
-fn titles(listed: [Thread]) -> List<Text> { listed.map(thread => thread.meaning.twist.title) }
+import ./threads
 
 // Lights `opening` on each line that brings up a topic, and `other` on all the rest.
 fn with_every_line_lit(opening: Sign, other: Sign) -> Show {

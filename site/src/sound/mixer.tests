@@ -1,5 +1,5 @@
 import test_tabs { BrowserTab, css, open_tab, wait }
-import ../studio { Silence, light, on_air, words }
+import ../studio { Silence, light, milk, on_air, start_reading, words }
 
 with test_tabs, Loudspeaker = Silence {}
 
@@ -65,7 +65,7 @@ test "an actor speaks their line plainly, covers in the sign's manner, and stops
   tab = on_air()
   light(tab, "Sigh")
   clips = Loudspeaker.play.calls.map(call => call.args.clip).filter(clip => clip is :speech(..))
-  expect clips.size == 2 and clips[0] == :speech(:edith, "We’re out of milk again.", none)
+  expect clips.size == 2 and clips[0] == :speech(:edith, milk, none)
   expect clips[1] is :speech(:edith, cover, :sigh) and cover.starts_with("He used to leave")
   hushes = Loudspeaker.hush.calls.size
   tab.click("Next")
@@ -87,14 +87,6 @@ test "the organ opens each scene, and marks a gasp, its payoff and the credits" 
   ]
 }
 
-fn start_reading() -> BrowserTab {
-  tab = open_tab("/")
-  tab.click("Read aloud")
-  tab.click("Go on air")
-  tab.click("Next")
-  tab
-}
-
 fn own_voice_count() -> Int {
   Loudspeaker.play.calls.count(call => call.args.clip is :speech(..))
 }
@@ -108,7 +100,7 @@ test "a line that's read aloud is waited for, but not for ever"
   expect Loudspeaker.read_aloud.calls.map(call => call.args.role) == [:edith]
   expect tab.count(css(".talking")) == 1 and own_voice_count() == 0
   wait(2s)
-  expect tab.count(css(".talking")) == 0 and words(tab) == "We’re out of milk again."
+  expect tab.count(css(".talking")) == 0 and words(tab) == milk
 }
 
 test "a browser that can't read aloud says so, and the actors use their own voices" {

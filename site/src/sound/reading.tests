@@ -2,7 +2,7 @@
 import random
 import test_tabs { BrowserTab, css, open_tab, wait }
 import ../cast { Role }
-import ../studio { light }
+import ../studio { light, start_reading }
 import ./clips { Clip }
 import ./loudspeaker { Loudspeaker }
 
@@ -32,14 +32,6 @@ Reader is Loudspeaker {
   fn play(self, clip: Clip) {
     if clip is :speech(..) { expect @looks_left == 0 }
   }
-}
-
-fn start_reading() -> BrowserTab {
-  tab = open_tab("/")
-  tab.click("Read aloud")
-  tab.click("Go on air")
-  tab.click("Next")
-  tab
 }
 
 test "a voice that starts too late doesn't talk over the actor's own"

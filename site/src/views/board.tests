@@ -1,15 +1,12 @@
 import test_tabs { BrowserTab, css, open_tab }
 import ../sound/loudspeaker { Loudspeaker }
-import ../studio { Silence, fill_the_slot, light, old_show_on_air, on_air, skip_to, words }
+import ../studio {
+  Silence, budget, cards, fill_the_slot, light, old_show_on_air, on_air, skip_to, words,
+}
 
 with test_tabs, Loudspeaker = Silence {}
 
-fn titles(tab: BrowserTab) -> List<Text> { tab.texts(css(".open .title")) }
-
 fn statuses(tab: BrowserTab) -> List<Text> { tab.texts(css(".open .waiting")) }
-
-// The lines owed, and then the lines to spare.
-fn budget(tab: BrowserTab) -> List<Text> { tab.texts(css(".budget dd")) }
 
 test "the board follows two threads from their signs to their payoffs" {
   tab = on_air()
@@ -17,7 +14,7 @@ test "the board follows two threads from their signs to their payoffs" {
   light(tab, "Gasp")
   tab.click("Next")
   light(tab, "Gasp")
-  expect titles(tab) == ["The vanishing milk", "What’s in the shed?"]
+  expect cards(tab) == ["The vanishing milk", "What’s in the shed?"]
   expect statuses(tab) == ["Waiting for June", "Waiting for June"] and budget(tab) == ["4", "26"]
 
   skip_to(tab, "There’s a letter.")
@@ -42,7 +39,7 @@ test "a sign in the garden is paid off in scene three, and one in the parlour at
   tab = on_air()
   skip_to(tab, "I’d show you the shed")
   light(tab, "Laugh")
-  expect titles(tab) == ["Walter tries the halls"] and statuses(tab) == ["Waiting for scene 3"]
+  expect cards(tab) == ["Walter tries the halls"] and statuses(tab) == ["Waiting for scene 3"]
   skip_to(tab, "I borrowed a drop of milk")
   expect statuses(tab) == ["Waiting for Desmond"]
   light(tab, "Gasp")
@@ -55,9 +52,9 @@ test "a thread's title is kept back until the actor has thought of something" {
   tab = on_air()
   tab.click("Sigh")
   tab.click("Next")
-  expect titles(tab) == ["Edith is thinking…"] and tab.texts(css(".open .kind")) == ["a heartache"]
+  expect cards(tab) == ["Edith is thinking…"] and tab.texts(css(".open .kind")) == ["a heartache"]
   tab.click("Next")
-  expect titles(tab) == ["Edith and the milkman"]
+  expect cards(tab) == ["Edith and the milkman"]
 }
 
 test "the board says when the actors in an old show can no longer catch up" {
@@ -89,7 +86,7 @@ test "a full slot gets no warning, and one more thread is out of time" {
   skip_to(tab, "I ought to be going.")
   light(tab, "Gasp")
   expect budget(tab) == ["1", "0"] and tab.is_visible("They can’t pay it all off now.")
-  expect titles(tab) == ["One hat too many"] and statuses(tab) == ["Out of time"]
+  expect cards(tab) == ["One hat too many"] and statuses(tab) == ["Out of time"]
 }
 
 test "the instructions give the new rules, and say when the show that's waiting has the old" {
@@ -112,7 +109,7 @@ test "a thread isn't up next until its scene's first line has begun" {
   tab.click("Carry on")
   tab.click("Hold")
   tab.click("Next")
-  expect tab.is_visible("Scene 2") and titles(tab) == ["What’s in the shed?"]
+  expect tab.is_visible("Scene 2") and cards(tab) == ["What’s in the shed?"]
   expect statuses(tab) == ["Ready, once the scene opens"] and tab.count(css(".open .next")) == 0
   tab.click("Next")
   expect words(tab).starts_with("That’s a very large marrow, Mr. Tebbutt")

@@ -1,6 +1,8 @@
 import test_tabs { css, open_tab, wait }
 import ../sound/loudspeaker { Loudspeaker }
-import ../studio { Silence, fill_the_slot, light, old_show_on_air, on_air, perform, skip_to, words }
+import ../studio {
+  Silence, fill_the_slot, light, milk, old_show_on_air, on_air, perform, skip_to, words,
+}
 
 with test_tabs, Loudspeaker = Silence {}
 
@@ -69,7 +71,7 @@ test "going on air again starts afresh" {
   perform(tab, "25")
   tab.click("Put on a new show")
   tab.click("Next")
-  expect words(tab) == "We’re out of milk again." and tab.is_visible("On air")
+  expect words(tab) == milk and tab.is_visible("On air")
   expect tab.count(css(".open li, .paid li, .mark, .sign.lit")) == 0
 }
 
