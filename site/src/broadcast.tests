@@ -1,7 +1,7 @@
 import random
 import test_tabs { becomes_true, css, open_tab, wait }
 import ./recording
-import ./rehearsal { drawn_signs, performed }
+import ./rehearsal { drawn_signs, most_ad_libs, most_lines, performed }
 import ./show { Rules }
 import ./sound/loudspeaker { Loudspeaker }
 import ./studio {
@@ -12,7 +12,7 @@ with test_tabs, Loudspeaker = Silence {}
 
 test "a copied link shows a friend the same transcript, and so does a reload" {
   tab = on_air()
-  perform(tab, "2-4-1--35")
+  perform(tab, "gosolooab")
   transcript = tab.texts(css(".paper p"))
   tab.click("Copy link")
   link = tab.copied() else panic("nothing was copied")
@@ -51,7 +51,7 @@ test "a rerun lights the same signs by itself, and ignores the viewer's" {
   tab.press("5")
   expect tab.is_visible("Rerun") and tab.count(css(".sign.standing-by")) == 0
   expect becomes_true(10s, () => cover(tab).starts_with("That’s nine pints"))
-  perform(tab, "111111")
+  perform(tab, "llllll")
   expect tab.texts(css(".paper p")) == transcript and tab.address() == old_milk_link
 }
 
@@ -59,10 +59,11 @@ test "a rerun that's left alone lights every sign, on ad-libs and callbacks too"
   set_time_limit(120s)
 
   // Every line has a sign, and it's never the same as the one before.
-  link = "/?signs={each("", "2")}{"lgasb".repeat(10).first_bytes(49)}"
+  link = "/?signs={each("", "2")}{"lgasb".repeat(10).first_bytes(most_lines)}"
   tab = open_tab(link)
   transcript = tab.texts(css(".paper p"))
-  expect tab.count(css(".paper .covered")) == 49 and tab.count(css(".paper small")) == 26
+  expect tab.count(css(".paper .covered")) == most_lines
+    and tab.count(css(".paper small")) == most_ad_libs
   tab.click("Watch the rerun")
   expect tab.count(css(".credits")) == 0
   wait(20m)

@@ -13,7 +13,7 @@ with test_tabs, Loudspeaker = Silence {}
 
 test "Back from a new show returns to the transcript of the one before" {
   tab = on_air()
-  perform(tab, "2-4")
+  perform(tab, "gos")
   (link, transcript) = (tab.address(), tab.texts(css(".paper p")))
   tab.click("Put on a new show")
   hushes = Loudspeaker.hush.calls.size

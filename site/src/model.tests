@@ -6,7 +6,7 @@ import ./cast { Role }
 import ./patterns
 import ./play/saturday
 import ./recording
-import ./rehearsal { drawn_signs, performed, titles }
+import ./rehearsal { drawn_signs, most_lines, performed, titles }
 import ./script { Cue, Speech, Twist }
 import ./show { LaterSign, Line, Meaning, Rules, Show }
 import ./signs { BySign, Sign }
@@ -164,7 +164,7 @@ fn speeches(lines: [Line]) -> List<Speech> { lines.map(line => line.speech) }
 // Takes back all that it can. The model is given the signs that are left, and knows nothing of
 // taking back: a sign can go just if the actors would have said the same lines without it.
 fn check_taking_back(take show: Show) {
-  var signs = List<Sign?>.filled_by(23 + 26, at => show.lines.get(at)?.sign())
+  var signs = List<Sign?>.filled_by(most_lines, at => show.lines.get(at)?.sign())
   while signs.find_last_where(sign => sign is not none) is some(latest) {
     signs[latest] = none
     before = copy show
@@ -190,7 +190,7 @@ test "a sign can be taken back just when the model says the same lines without i
   signed_lines: u8,
   rules: Rules,
 ) {
-  signs = drawn_signs(seed, eagerness)[..Int(signed_lines) % 50]
+  signs = drawn_signs(seed, eagerness)[..Int(signed_lines) % (most_lines + 1)]
   var show = Show(saturday.cues, rules)
   while not show.is_over {
     if signs.get(show.lines.size - 1) is some(some(sign)) { expect show.light(sign) }

@@ -4,12 +4,7 @@ import ./rehearsal { drawn_signs, performed }
 import ./transcript
 
 test "any show can be played back from its recording" (signs: List<Sign?>, rules: Rules) {
-  var show = Show(saturday.cues, rules)
-  while not show.is_over {
-    if signs.get(show.lines.size - 1) is some(some(sign)) { expect show.light(sign) }
-    show.advance()
-  }
-
+  show = performed(signs, rules)
   expect replay(record(show)) == show
 }
 

@@ -1,3 +1,4 @@
+import ./rehearsal { most_ad_libs, performed }
 import ./script { Part, say }
 import ./signs { BySign }
 
@@ -21,31 +22,30 @@ fn cue(scene: Scene, on_stage: [Role], topic: Str, part: Part) -> Cue {
   Cue { scene, on_stage, topic, speech: say(:edith, :walter, topic), part }
 }
 
+const wordings = BySign<Text> {
+  laugh: "funny",
+  gasp: "odd",
+  applaud: "fine",
+  sigh: "sad",
+  boo: "bad",
+}
+
 // The milk's thread needs June, the shed's needs only Walter, and the clock's needs June too.
-fn sketch(rules: Rules = :building) -> Show {
-  wordings = BySign<Text> { laugh: "funny", gasp: "odd", applaud: "fine", sigh: "sad", boo: "bad" }
-  Show(
-    [
-      cue(:kitchen, [:edith, :walter], "milk", fresh("milk", :june)),
-      cue(:kitchen, [:edith, :walter], "shed", fresh("shed", :walter)),
-      cue(:kitchen, [:edith, :walter, :june], "clock", fresh("clock", :june)),
-      cue(:garden, [:edith, :walter], "milk", :callback(wordings, details: wordings)),
-      cue(:parlour, Role.all, "kettle", fresh("kettle", :vera)),
-    ],
-    rules,
-  )
-}
+const sketch: Script = [
+  cue(:kitchen, [:edith, :walter], "milk", fresh("milk", :june)),
+  cue(:kitchen, [:edith, :walter], "shed", fresh("shed", :walter)),
+  cue(:kitchen, [:edith, :walter, :june], "clock", fresh("clock", :june)),
+  cue(:garden, [:edith, :walter], "milk", :callback(wordings, details: wordings)),
+  cue(:parlour, Role.all, "kettle", fresh("kettle", :vera)),
+]
 
-// Plays the sketch to its end, with one entry of `signs` for each line.
-fn played(signs: [Sign?], rules: Rules = :building) -> Show {
-  var show = sketch(rules)
-  while not show.is_over {
-    if signs.get(show.lines.size - 1) is some(some(sign)) { expect show.light(sign) }
-    show.advance()
-  }
+// The milk's turn needs June, who doesn't come on in scene one, so its callback is heard first.
+const two_line_sketch: Script = [
+  cue(:kitchen, [:edith, :walter], "milk", fresh("milk", :june)),
+  cue(:parlour, Role.all, "milk", :callback(wordings, details: wordings)),
+]
 
-  show
-}
+fn played(signs: [Sign?], rules: Rules = :building) -> Show { performed(signs, rules, sketch) }
 
 fn words(show: Show) -> List<Text> { show.lines.map(line => line.speech.words) }
 
@@ -54,7 +54,7 @@ test "with no signs, the actors keep to the script" {
 }
 
 test "a line keeps the first meaning that it's given" {
-  var show = sketch()
+  var show = Show(sketch)
   expect show.light(:gasp)
   expect not show.light(:laugh) and not show.light(:gasp)
   expect show.last_line().meaning?.twist.cover == "milk gasp cover"
@@ -103,7 +103,7 @@ test "a sign on a callback doesn't give a meaning to a topic that was let pass" 
 
 test "when an old show's time runs out, the credits roll with threads still open" {
   show = played(List<Sign?>.filled(99, :boo), :separate)
-  expect show.lines.size == 5 + 26
+  expect show.lines.size == sketch.size + most_ad_libs
 
   // The signs asked for 35 lines, so the nine newest threads go without.
   expect show.open_threads() == [22, 23, 24, 25, 26, 27, 28, 29, 30]
@@ -132,20 +132,14 @@ test "the sign that opened a thread plays it up on each of its own lines, and co
 }
 
 test "a line keeps the first later sign that it's given" {
-  var show = sketch()
+  var show = Show(sketch)
   expect show.light(:gasp)
   for _ in 0..3 { show.advance() }
   expect show.light(:gasp) and not show.light(:boo) and show.last_line().sign() == :gasp
 }
 
 test "a reply goes back from the listener, ahead of a turn that's still owed" {
-  // The milk's turn needs June, who doesn't come on in this scene, so its callback is heard first.
-  wordings = BySign<Text> { laugh: "funny", gasp: "odd", applaud: "fine", sigh: "sad", boo: "bad" }
-  var show = Show([
-    cue(:kitchen, [:edith, :walter], "milk", fresh("milk", :june)),
-    cue(:parlour, Role.all, "milk", :callback(wordings, details: wordings)),
-  ])
-
+  var show = Show(two_line_sketch)
   expect show.light(:gasp)
   show.advance()
   expect show.effect(:gasp) == :plays_up and show.effect(:boo) == :complicates and show.light(:boo)
@@ -157,7 +151,7 @@ test "a reply goes back from the listener, ahead of a turn that's still owed" {
 
 // The sketch with a line on air for each entry of `signs`.
 fn played_so_far(signs: [Sign?], rules: Rules = :building) -> Show {
-  var show = sketch(rules)
+  var show = Show(sketch, rules)
   for at, sign in signs {
     if at > 0 { show.advance() }
     if sign is some(lit) { expect show.light(lit) }
@@ -186,12 +180,7 @@ test "a sign stays once its thread has had a line, and so do the signs before it
 }
 
 test "a sign stays once a callback has recalled it" {
-  wordings = BySign<Text> { laugh: "funny", gasp: "odd", applaud: "fine", sigh: "sad", boo: "bad" }
-  var show = Show([
-    cue(:kitchen, [:edith, :walter], "milk", fresh("milk", :june)),
-    cue(:parlour, Role.all, "milk", :callback(wordings, details: wordings)),
-  ])
-
+  var show = Show(two_line_sketch)
   expect show.light(:gasp)
   show.advance()
   expect words(show) == ["milk", "odd"] and not show.take_back()

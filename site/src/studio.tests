@@ -109,13 +109,15 @@ pub fn light_at(tab: BrowserTab, number: Int, sign: Str) {
   light(tab, sign)
 }
 
-// Plays a whole show. `keys` has a sign's number for each line, or a dash to let the line go.
-pub fn perform(tab: BrowserTab, keys: Str) {
+// Plays a whole show by its keys. `letters` is written as in a link: each line has its sign's
+// initial, or an o to let it pass. Any lines after that are let pass too.
+pub fn perform(tab: BrowserTab, letters: Str) {
   var at = 0
   while tab.count(css(".credits")) == 0 {
     if tab.count(css(".scene-card")) == 0 {
-      if at < keys.size and keys[at] != '-' {
-        tab.press("{Char(keys[at])}")
+      if at < letters.size and letters[at] != 'o' {
+        sign = "lgasb".find(letters[at]) else panic("no sign has that letter")
+        tab.press("{sign + 1}")
         tab.press("n")
         tab.press("n")
       }

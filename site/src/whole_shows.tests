@@ -2,7 +2,7 @@
 import ./patterns
 import ./play/saturday
 import ./recording
-import ./rehearsal { drawn_signs, performed, titles }
+import ./rehearsal { drawn_signs, most_lines, performed, titles }
 import ./show { Line, Show }
 import ./signs { Sign }
 import ./threads
@@ -73,19 +73,19 @@ test "a reply that there's no time for waits, and still comes ahead of its threa
   expect reply.is_reply and reply.ad_lib_for == turn.ad_lib_for
   expect reply.speech.speaker == :edith and reply.speech.listener == :vera
   expect payoff.speech.words.starts_with("The letter’s from my twin.")
-  expect show.lines.size == 49 and threads.paid_off(show).size == 8
+  expect show.lines.size == most_lines and threads.paid_off(show).size == 8
   expect titles(threads.unresolved(show)) is ["The bank job", ..]
     and threads.unresolved(show).size == 9
 }
 
 test "a laugh at every line leaves three loose ends, where an old show has thirty" {
   show = with_every_line_lit(:laugh, :laugh)
-  expect show.lines.size == 49 and threads.paid_off(show).size == 14
+  expect show.lines.size == most_lines and threads.paid_off(show).size == 14
   expect titles(threads.unresolved(show))
     == ["Where Desmond’s hat went", "Walter keeps a straight face", "Edith’s catchphrase"]
   expect recording.replay(recording.record(show)) == show
 
-  old_show = recording.replay("l".repeat(49)) else panic("the link was refused")
+  old_show = recording.replay("l".repeat(most_lines)) else panic("the link was refused")
   expect threads.paid_off(old_show).size == 19 and threads.unresolved(old_show).size == 30
 }
 

@@ -6,7 +6,7 @@ test "the real Web Audio plays every kind of sound without an error" with test_t
   tab = on_air()
   tab.click("Mute")
   tab.click("Mute")
-  perform(tab, "123---4-5")
+  perform(tab, "lgaooosob")
   expect tab.count(css(".resolved li")) == 5 and tab.count(role(:alert)) == 0
 }
 

@@ -1,4 +1,5 @@
 import test_tabs { css, open_tab, wait }
+import ../rehearsal { most_lines }
 import ../sound/loudspeaker { Loudspeaker }
 import ../studio {
   Silence, fill_the_slot, light, milk, old_show_on_air, on_air, perform, skip_to, words,
@@ -17,7 +18,7 @@ test "a show that's left alone reaches its credits, with nothing to resolve" {
 
 test "the credits name what was paid off, and what each actor became" {
   tab = on_air()
-  perform(tab, "25--2")
+  perform(tab, "gboog")
   expect tab.texts(css(".resolved li"))
     == ["The vanishing milk a clue then Gasp", "The confiscated footballs an outrage"]
 
@@ -35,32 +36,32 @@ test "the credits name what was paid off, and what each actor became" {
 }
 
 test "each sign has its own headline" {
-  (keys, headline) = each(
-    ("1", "Kitchen-sink drama is comedy of the year"),
-    ("2", "Nation grips its antimacassars"),
-    ("3", "Family’s every move a triumph"),
-    ("4", "Not a dry hanky in the land"),
-    ("5", "Questions in the House over television’s vilest family"),
+  (letter, headline) = each(
+    ("l", "Kitchen-sink drama is comedy of the year"),
+    ("g", "Nation grips its antimacassars"),
+    ("a", "Family’s every move a triumph"),
+    ("s", "Not a dry hanky in the land"),
+    ("b", "Questions in the House over television’s vilest family"),
   )
 
   tab = on_air()
-  perform(tab, keys)
+  perform(tab, letter)
   expect tab.texts(css(".review h2")) == [headline]
   expect tab.texts(css(".verdict")) == ["1 thread paid off, and not one left hanging."]
 }
 
 test "a tie between signs leaves the critic unsure, and an actor can be several things" {
   tab = on_air()
-  perform(tab, "-1--54")
+  perform(tab, "oloobs")
   expect tab.texts(css(".review h2")) == ["Farce, thriller or tragedy? Critic has lie-down"]
   expect tab.texts(css(".cast li"))[1] == "Walter the comic and villain"
 }
 
 test "every sign that was lit in an old show is in the credits, as paid off or as unresolved" {
   tab = old_show_on_air()
-  perform(tab, "5".repeat(49))
+  perform(tab, "b".repeat(most_lines))
   unresolved = tab.texts(css(".unresolved b"))
-  expect unresolved.size + tab.count(css(".resolved li")) == 49
+  expect unresolved.size + tab.count(css(".resolved li")) == most_lines
   expect unresolved.has("Desmond the fortune hunter") and unresolved.last() == "Crimes against tea"
   expect not tab.is_visible("Nothing at all")
 }
@@ -68,7 +69,7 @@ test "every sign that was lit in an old show is in the credits, as paid off or a
 test "going on air again starts afresh" {
   tab = on_air()
   tab.click("Hold")
-  perform(tab, "25")
+  perform(tab, "gb")
   tab.click("Put on a new show")
   tab.click("Next")
   expect words(tab) == milk and tab.is_visible("On air")

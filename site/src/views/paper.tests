@@ -1,9 +1,9 @@
 import test_tabs { BrowserTab, css, open_tab }
 import ../recording
-import ../rehearsal { drawn_signs, performed }
+import ../rehearsal { drawn_signs, most_lines, performed, scripted_lines }
 import ../show { Rules }
 import ../sound/loudspeaker { Loudspeaker }
-import ../studio { Silence, milk, on_air, perform, shed }
+import ../studio { Silence, on_air, perform }
 
 with test_tabs, Loudspeaker = Silence {}
 
@@ -28,8 +28,9 @@ const opening = """
 
 test "the transcript has every line, with its reaction and its cover" {
   tab = on_air()
-  perform(tab, "2")
-  expect tab.count(css(".paper .speech")) == 23 + 2 and tab.count(css(".paper small")) == 2
+  perform(tab, "g")
+  expect tab.count(css(".paper .speech")) == scripted_lines + 2
+    and tab.count(css(".paper small")) == 2
   expect tab.texts(css(".paper .speech"))[0] == "Edith We’re out of milk again."
   expect tab.texts(css(".paper .covered"))
     == ["Gasps That’s nine pints since Thursday, Walter. And nobody in this house takes milk."]
@@ -51,7 +52,7 @@ test "the transcript has every line, with its reaction and its cover" {
 
 test "a downloaded transcript lists the same loose ends as the credits" {
   tab = on_air()
-  perform(tab, "4".repeat(49))
+  perform(tab, "s".repeat(most_lines))
   tab.click("Download")
   [file] = tab.downloads() else panic("one file should have been downloaded")
   (_, some(loose_ends)) = file.text().cut_text("LEFT UNRESOLVED\n") else panic("no list")
@@ -79,7 +80,7 @@ fn is_printed_whole(tab: BrowserTab, width: Int, height: Int) -> Bool {
 }
 
 test "the longest show is printed whole on A4 and Letter, either way up" {
-  tab = open_tab("/?signs=2{"l".repeat(49)}")
+  tab = open_tab("/?signs=2{"l".repeat(most_lines)}")
   tab.set_printing(true)
 
   // These are in pixels, inside the usual margins.
@@ -88,9 +89,9 @@ test "the longest show is printed whole on A4 and Letter, either way up" {
   }
 
   lines = tab.texts(css(".paper .speech"))
-  expect tab.is_visible("Kitchen-sink drama is comedy of the year") and lines.size == 49
-  expect lines[48] == "Edith Well. I’ll put the kettle on."
-  expect tab.texts(css(".paper .covered"))[48].contains("All together now")
+  expect tab.is_visible("Kitchen-sink drama is comedy of the year") and lines.size == most_lines
+  expect lines[most_lines - 1] == "Edith Well. I’ll put the kettle on."
+  expect tab.texts(css(".paper .covered"))[most_lines - 1].contains("All together now")
   expect tab.texts(css(".unresolved b"))
     == ["Where Desmond’s hat went", "Walter keeps a straight face", "Edith’s catchphrase"]
 }
