@@ -3,7 +3,7 @@ import ../recording
 import ../rehearsal { drawn_signs, most_lines, performed, scripted_lines }
 import ../show { Rules }
 import ../sound/loudspeaker { Loudspeaker }
-import ../studio { Silence, on_air, perform }
+import ../studio { Silence, milk, on_air, perform, shed }
 
 with test_tabs, Loudspeaker = Silence {}
 
