@@ -1,6 +1,9 @@
 // The controls, the keys and the pace of a show.
 import test_tabs { becomes_true, css, open_tab, wait }
-import ./studio { Silence, cards, cover, light, milk, milk_link, old_milk_link, on_air, shed, skip_to, wait_for_pause, words }
+import ./studio {
+  Silence, cards, cover, light, milk, milk_link, old_milk_link, on_air, shed, skip_to,
+  wait_for_pause, words,
+}
 import ./timing
 
 with test_tabs, Loudspeaker = Silence {}
@@ -160,7 +163,7 @@ test "holding N down winds the show on" {
   expect words(tab) == "There’s a letter. It’s from Canada."
 }
 
-test "any other key that's held down does just what one press does, whenever it's pressed" {
+test "a key other than N that's held down does just what one press does, whenever it's pressed" {
   set_time_limit(120s)
   (target, key) = each(
     ("Next", "1"),

@@ -60,7 +60,7 @@ test "a sign on a callback that recalls no thread still opens one, whose payoff 
     and tab.count(css(".unresolved li")) == 0
 }
 
-test "another sign on a turn complicates its thread once, and the reply keeps the thread's place" {
+test "a different sign on a turn complicates its thread once, and the reply keeps the thread's place" {
   tab = on_air()
   light(tab, "Gasp")
   light_at(tab, 2, "Gasp")
@@ -99,7 +99,7 @@ test "another sign on a turn complicates its thread once, and the reply keeps th
     == ["The vanishing milk a clue then Laugh, Boo, Sigh", "What’s in the shed? a clue"]
 }
 
-test "another sign on a callback complicates a thread that's still open" {
+test "a different sign on a callback complicates a thread that's still open" {
   tab = on_air()
   light_at(tab, 15, "Laugh")
   light_at(tab, 20, "Sigh")

@@ -92,7 +92,7 @@ test "links from before a sign could build on a thread give the same transcripts
 
 // If this fails after a change to the words or the rules, new links that have been sent will
 // change.
-test "links with the new rules keep their transcripts too" {
+test "links with the new rules give the same transcripts, word for word" {
   var digest = Sha256()
   for seed in 0..512 {
     code = record(performed(drawn_signs(u32(seed), u8(seed / 2))))

@@ -96,7 +96,12 @@ test "nothing is said twice, and no pattern returns within eight lightings, with
 }
 
 // With just two signs to choose from, each is lit often enough for its patterns to come round.
-test "nor in any other show" (seed: u32, eagerness: u8, favorite: Sign, other: Sign) {
+test "nothing is said twice, and no pattern returns within eight lightings, in any drawn show" (
+  seed: u32,
+  eagerness: u8,
+  favorite: Sign,
+  other: Sign,
+) {
   signs = drawn_signs(seed, eagerness)
   check_nothing_repeats(performed(signs))
   check_nothing_repeats(performed(signs.map(drawn => drawn.map(sign => if sign == :boo {

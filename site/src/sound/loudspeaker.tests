@@ -10,7 +10,8 @@ test "the real Web Audio plays every kind of sound without an error" with test_t
   expect tab.count(css(".resolved li")) == 5 and tab.count(role(:alert)) == 0
 }
 
-test "it cuts the crowd off without an error too, and plays the next" with test_tabs {
+test "the real Web Audio cuts the crowd off without an error, and plays the next reaction"
+    with test_tabs {
   set_time_limit(120s)
   tab = on_air()
   light(tab, "Laugh")

@@ -118,7 +118,7 @@ test "a thread isn't up next until its scene's first line has begun" {
   expect words(tab).starts_with("The shed is a rocket")
 }
 
-test "nor while a sign is standing by that will put an older thread's reply first" {
+test "a thread isn't up next while a sign is standing by that will put an older thread's reply first" {
   tab = open_tab("/?so-far=2ggoo")
   tab.click("Carry on")
   expect statuses(tab) == ["Waiting for scene 2", "Up next"]

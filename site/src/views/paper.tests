@@ -96,13 +96,12 @@ test "the longest show is printed whole on A4 and Letter, either way up" {
     == ["Where Desmond’s hat went", "Walter keeps a straight face", "Edith’s catchphrase"]
 }
 
-test "so is any show, on paper of any size" {
+test "any show is printed whole on A5, Legal and A3, either way up" {
   set_time_limit(120s)
   (eagerness, rules) = each((u8(0), Rules.building), (130, :building), (255, :separate))
   tab = open_tab("/?signs={recording.record(performed(drawn_signs(1, eagerness), rules))}")
   tab.set_printing(true)
 
-  // These are A5, Legal and A3.
   for (short, long) in [(484, 718), (740, 1268), (1047, 1512)] {
     expect is_printed_whole(tab, short, long) and is_printed_whole(tab, long, short)
   }
