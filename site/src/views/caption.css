@@ -1,3 +1,4 @@
+/* --caption-height in layout.css has to leave room for this, and smaller windows are styled there. */
 .caption {
   display: grid;
   align-content: center;
@@ -42,13 +43,3 @@ button { justify-self: center; margin-top: 0.6rem; padding-inline: 2rem; font: 7
 .unsaid { animation: say 0.14s both }
 
 @keyframes say { from { opacity: 0 } }
-
-@media (max-width: 56rem) {
-  .caption { padding: 0 0.75rem; font-size: 1.15rem }
-  .slug, .earlier, .reaction, .prompt { font-size: 0.85rem }
-}
-
-@media (max-height: 35rem) and (orientation: landscape) {
-  .caption { padding: 0 0.75rem; font-size: 1.1rem }
-  .slug, .earlier, .reaction, .prompt { font-size: 0.85rem }
-}

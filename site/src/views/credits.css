@@ -55,12 +55,6 @@ li i { text-align: left; color: var(--tint, var(--dim)) }
 
 @keyframes rise { from { opacity: 0; translate: 0 4rem } }
 
-@media (max-width: 56rem) {
-  .ending { display: block }
-  .roll { font-size: 1rem }
-  .unresolved li, .resolved li { grid-template-columns: 5fr 2fr }
-}
-
 /* A printer leaves out the black, and would catch the credits as they fade in. */
 @media print {
   .ending { display: block }

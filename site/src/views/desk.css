@@ -1,3 +1,4 @@
+/* --desk-height in layout.css has to leave room for this, and smaller windows are styled there. */
 header {
   grid-column: 1 / -1;
   display: flex;
@@ -30,20 +31,3 @@ h1 span { color: var(--tint) }
 /* Another row would push the signs out of view, so if the words don't fit, they wrap instead. */
 .controls { display: flex; gap: 0.25rem; margin-left: auto }
 .controls button { line-height: 1.1; white-space: normal }
-
-@media (max-width: 60rem) {
-  .controls button { padding-inline: 0.35rem }
-}
-
-@media (max-width: 56rem) {
-  header { flex-wrap: wrap; justify-content: space-between }
-  .controls { width: 100%; justify-content: space-between }
-}
-
-/* Where they won't fit in one row, they go three to a row, so that the pace controls stay together. */
-@media (max-width: 34rem) and (orientation: portrait) {
-  header { padding-inline: 0.5rem }
-  .controls { display: grid; grid-template-columns: repeat(3, auto); justify-content: stretch }
-  .controls button { padding-inline: 0.2rem }
-  .controls button:last-child { grid-column: 3 }
-}

@@ -41,10 +41,6 @@ mark {
   background: var(--tint);
 }
 
-@media (max-width: 56rem) {
-  .paper { --names: 4.5rem; font-size: 0.85rem }
-}
-
 @media print {
   .transcript { overflow-y: visible }
   .sharing { position: static }

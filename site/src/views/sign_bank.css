@@ -1,3 +1,4 @@
+/* --signs-height in layout.css has to leave room for this, and smaller windows are styled there. */
 .bank {
   position: relative;
   display: grid;
@@ -38,7 +39,7 @@
 
 .lamp {
   --glow: 62%;
-  padding: 0.7rem 0;
+  padding: var(--lamp-padding) 0;
   border: 3px solid #4a423a;
   border-radius: 0.5rem;
   font: 800 clamp(0.65rem, 2.7cqi, 1.5rem) / 1.75rem var(--font-sans);
@@ -67,13 +68,3 @@
 .price { font-weight: 400; color: var(--cream) }
 .price.free { font-weight: 700; color: #9be39b }
 kbd { margin-right: 0.4rem; font: normal 0.7rem var(--font-sans) }
-
-@media (max-width: 56rem) {
-  .lamp { border-width: 2px; font-size: 3.3cqi; letter-spacing: 0 }
-  .legend { font-size: 0.72rem }
-  kbd { display: none }
-}
-
-@media (max-height: 35rem) and (orientation: landscape) {
-  .lamp { padding-block: 0.45rem }
-}
