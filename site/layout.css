@@ -1,5 +1,5 @@
-/* Where everything goes. Every breakpoint is in this file, and the sheet that stands beside
-   each view has only the wide layout.
+/* Where everything goes. Every breakpoint is in this file, so the sheet beside each view has only
+   its wide layout.
 
    Layout    Window                     What it does
    wide      any other                  The board is beside the floor, and the page doesn't scroll.
