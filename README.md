@@ -121,6 +121,8 @@ only an old show can use up and repeat.
   and with a Russian layout T does nothing. The buttons always work.
 - **A show’s address is its only copy.** So copy the link before going Back and starting another,
   which drops the later show from the tab’s history.
+- **The address can lag** when a show is wound through very fast, and going Back at once can then
+  lose its last lines.
 - **Stet’s pages are experimental,** and this one has only been tried in Chromium.
 
 ## What’s proved, and what’s only tested
