@@ -1,4 +1,4 @@
-// Which line comes next.
+// Which line comes next, by rule 4.
 part of show
 
 pub type Obstacle = too_soon(Scene) | off_stage(Role) | no_time

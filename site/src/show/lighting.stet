@@ -1,4 +1,4 @@
-// What a sign does to the line that gets it.
+// Lighting a sign, by rules 1 to 3. The words in Show.light's claims are in lighting_specs.stet.
 part of show
 
 // What a sign does to the story. Playing a thread up is the only one that costs no lines.

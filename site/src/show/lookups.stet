@@ -69,7 +69,7 @@ pub fn Show.next_beat(self, thread: Int) -> Beat? {
   written = try (try @lines.get(thread)).beat(@beats_played(thread))
   reply = reply_owed(@lines, thread) else return written
 
-  // A reply needn't wait for another scene, and no scene is too soon if the first isn't.
+  // A reply can be said at once. Giving it the first scene means that it's never too soon.
   Beat { speech: reply, earliest: first_scene, is_reply: true }
 }
 

@@ -1,4 +1,4 @@
-// Taking the latest sign back.
+// Taking the latest sign back, by rule 7.
 part of show
 
 pub fn Show.line_with_latest_sign(self) -> Int? {
